@@ -3,4 +3,4 @@
 set -eu
 
 printf 'a = (1,\n  2)\nb = 3\n' > sample.py
-test "$("$PROGRAM" sample.py)" = "3 faults"
+test "$("$PROGRAM" .)" = "3 changes"
