@@ -1,0 +1,130 @@
+// Runs a Python project's tests, each in a process and a temporary folder of its own.
+import exec
+import io
+import json { Json }
+import system
+import tasks
+import ./changes { Line }
+import ./copies
+import ./ledger { Outcome }
+import ./project { Project }
+import ./suite { Reply, Request, Suite, Trouble }
+
+const helpers = embed "python/"
+
+pub data Python {
+  interpreter: Setting,
+  project: Project,
+  // The project's real path. It's text and not a Path, so nothing here can open it.
+  original: Text,
+}
+
+// What python/break_it_runner.py writes.
+data Answer is Json { status: Status, reason: Text = "", tests: List<Text> = [] }
+type Status = passed | failed | skipped
+
+pub Python is Suite {
+  fn ask(self, request: Request, limit: Duration) -> Suite.ask {
+    :replied(io.with_temp_folder(folder => @ask_in(folder, request, limit))) catch e {
+      :failed(match e {
+        Trouble(trouble) => trouble
+        io.Error(cause) => if tasks.is_canceled() { :interrupted } else { :broken("{cause}") }
+      })
+    }
+  }
+}
+
+fn Python.ask_in(self, folder: Path, request: Request, limit: Duration) -> Reply {
+  top = io.Folder.open_to_edit(folder)
+  for name in ["helpers", "scratch", @copy_name()] { top.make_folders(name, durable: false) }
+  for (name, bytes) in helpers { top.save("helpers/{name}", bytes, durable: false) }
+  change = if request is :run(_, planted) { planted } else { none }
+  copies.fill(top.subfolder(@copy_name()), @project, change)
+
+  started = Clock.monotonic()
+  ending = @run_process(@arguments(exec.path_argument(folder), request), limit)
+  took = Clock.monotonic() - started
+
+  answer = json.try_decode<Answer>(read_if_written(top, "answer").utf8_lossy())
+  outcome = outcome_of(ending, answer)
+  names = if outcome is :passed and answer is some(given) { given.tests } else { [] }
+  Reply { outcome, took, names, lines: parse_trace(@project, read_if_written(top, "trace")) }
+}
+
+// The copy keeps the original's name, since the top folder may itself be a package.
+fn Python.copy_name(self) -> Text { "copy/{project.file_name(@original)}" }
+
+fn Python.arguments(self, folder: Str, request: Request) -> List<Text> {
+  var arguments: List<Text> = [
+    "-B",
+    "{folder}/helpers/break_it_runner.py",
+    "--copy={folder}/{@copy_name()}",
+    "--original={@original}",
+    "--scratch={folder}/scratch",
+    "--answer={folder}/answer",
+  ]
+
+  arguments.append(match request {
+    :list(file) => ["--file={file}"]
+    :trace(test) => ["--file={test.file}", "--test={test.name}", "--trace={folder}/trace"]
+    :run(test, _) => ["--file={test.file}", "--test={test.name}"]
+  })
+
+  arguments
+}
+
+// Nothing that the process starts outlives this call.
+fn Python.run_process(self, arguments: [Text], limit: Duration) -> exec.StopResult {
+  options = exec.Start { group: :tree(0s) }
+  child = match exec.start(exec.any_program(@interpreter, arguments), options) {
+    :started(started) => started
+    :not_runnable => fail Trouble.broken("can't run {@interpreter}: it isn't a program")
+    :failed(_) if tasks.is_canceled() => fail Trouble.interrupted
+    :failed(cause) => fail Trouble.broken("can't run {@interpreter}: {cause}")
+  }
+
+  ending = tasks.limit_waits(limit, () => exec.wait_for_end(child))
+  if ending is :timed_out { _ = exec.stop(child, :kill, 0s) }
+
+  // The whole command's deadline also ends that wait, and mustn't be taken for an endless loop.
+  if tasks.is_canceled() { fail Trouble.interrupted }
+  ending
+}
+
+fn read_if_written(top: io.Folder, name: Str) -> List<u8> {
+  top.read(name) catch io.Error { reason: :missing, .. } { [] }
+}
+
+fn outcome_of(ending: exec.StopResult, answer: Answer?) -> Outcome {
+  // A test hasn't passed unless it said so, and its process then ended well.
+  claim (result is :passed) == (ending is :exited(0) and answer?.status is some(:passed))
+
+  match (ending, answer) {
+    (:exited(0), some(given)) => match given.status {
+      :passed => :passed
+      :failed => :failed(given.reason)
+      :skipped => :skipped
+    }
+    (:exited(code), _) => :failed("it exited early, with code {code}")
+    (:killed(signal), _) => :failed("it was killed by signal {signal}")
+    (:timed_out, _) => :timed_out
+    (:gone, _) => panic("a child is only waited for once")
+  }
+}
+
+// Each record is a line's number, a space and a path. Those of files that the test made are left
+// out.
+fn parse_trace(project: Project, trace: [u8]) -> Set<Line> {
+  var positions = Map<List<u8>, Size>()
+  for index, file in project.files { positions[system.raw_name_bytes(file.path)] = index }
+
+  var lines = Set<Line>()
+  for record in trace.split(0) {
+    (digits, some(path)) = record.cut(' ') else continue
+    file = positions.get(path) else continue
+    number = Size.of(digits.to_int() else continue) else continue
+    lines.add(Line { file, number })
+  }
+
+  lines
+}

@@ -1,0 +1,19 @@
+import ./changes { Line }
+import ./project { File, Project }
+
+test "a process that ends without an answer, or badly after one, has failed" {
+  answer = Answer { status: :passed }
+  expect outcome_of(:exited(0), answer) == :passed
+  expect outcome_of(:exited(0), none) == :failed("it exited early, with code 0")
+  expect outcome_of(:killed(11), answer) == :failed("it was killed by signal 11")
+  expect outcome_of(:timed_out, answer) == :timed_out
+}
+
+test "a trace gives the lines of the project's own files" {
+  project = Project {
+    files: [File { path: "a.py", bytes: [] }, File { path: "b c.py", bytes: [] }],
+  }
+
+  expect parse_trace(project, "3 b c.py\u{0}1 a.py\u{0}9 made.py\u{0}3 b c.py\u{0}").keys()
+    == [Line { file: 1, number: 3 }, Line { file: 0, number: 1 }]
+}

@@ -1,0 +1,164 @@
+"""Lists the tests of one file, or runs one of them, in a copy of the client's project.
+
+python.stet starts this with the client's interpreter, and reads the answer from a JSON file. An
+exit code wouldn't do, since changed code may call exit(0) before any test has run.
+"""
+import argparse
+import importlib
+import inspect
+import json
+import os
+import sys
+import unittest
+
+import break_it_watch
+
+
+def passed(tests=()):
+    return {"status": "passed", "tests": list(tests)}
+
+
+def skipped():
+    return {"status": "skipped"}
+
+
+def failed(reason):
+    first_line = reason.strip().split("\n")[0]
+    return {"status": "failed", "reason": first_line.encode(errors="replace").decode()}
+
+
+def failed_with(error):
+    return failed(f"{type(error).__name__}: {error}")
+
+
+def enter_copy(copy, original):
+    """Makes imports find the copy, even if the original is installed or is on PYTHONPATH."""
+    roots = [copy]
+    src = os.path.join(copy, "src")
+    if os.path.isdir(src) and not os.path.exists(os.path.join(src, "__init__.py")):
+        roots.append(src)
+    for entry in sys.path:
+        twin = break_it_watch.twin_in_copy(entry, original, copy)
+        if twin:
+            roots.append(twin)
+
+    sys.path[:0] = roots
+    os.chdir(copy)
+    os.environ["PWD"] = copy
+    return roots
+
+
+def import_test_file(path):
+    """Imports a file under its full name, from the folder above its outermost package."""
+    folder, name = os.path.split(os.path.abspath(path))
+    names = [name[: -len(".py")]]
+    while os.path.exists(os.path.join(folder, "__init__.py")):
+        folder, package = os.path.split(folder)
+        names.insert(0, package)
+    sys.path.insert(0, folder)
+    return importlib.import_module(".".join(names))
+
+
+def flatten(suite):
+    for test in suite:
+        if isinstance(test, unittest.TestSuite):
+            yield from flatten(test)
+        else:
+            yield test
+
+
+def plain_tests(module):
+    """Yields the test functions, and the test methods of classes that aren't TestCases."""
+    for name, value in list(vars(module).items()):
+        if getattr(value, "__module__", None) != module.__name__:
+            continue
+        if inspect.isfunction(value) and name.startswith("test"):
+            yield name, value
+        elif inspect.isclass(value) and name.startswith("Test"):
+            if not issubclass(value, unittest.TestCase):
+                for method in dir(value):
+                    if method.startswith("test"):
+                        yield f"{name}.{method}", lambda cls=value, m=method: getattr(cls(), m)()
+
+
+def load_tests(path):
+    module = import_test_file(path)
+    tests = {}
+    for test in flatten(unittest.defaultTestLoader.loadTestsFromModule(module)):
+        name = test.id()
+        if name.startswith(module.__name__ + "."):
+            name = name[len(module.__name__) + 1 :]
+        while name in tests:
+            name += "'"
+        tests[name] = test
+    for name, function in plain_tests(module):
+        tests[name] = unittest.FunctionTestCase(function)
+    return tests
+
+
+class Result(unittest.TestResult):
+    """Keeps the answer for one test. A skipped subtest doesn't make the whole test skipped."""
+
+    answer = passed()
+
+    def addError(self, test, error):
+        self.answer = failed_with(error[1])
+
+    addFailure = addError
+
+    def addSubTest(self, test, subtest, error):
+        if error:
+            self.addError(test, error)
+
+    def addSkip(self, test, reason):
+        if not hasattr(test, "test_case") and self.answer == passed():
+            self.answer = skipped()
+
+    def addExpectedFailure(self, test, error):
+        self.answer = skipped()
+
+    def addUnexpectedSuccess(self, test):
+        self.answer = failed("it was expected to fail")
+
+
+def with_unittest(path, name):
+    tests = load_tests(path)
+    if name is None:
+        return passed(tests)
+    if name not in tests:
+        return skipped()  # The change renamed or removed it, which no one running the suite sees.
+
+    result = Result()
+    unittest.TestSuite([tests[name]]).run(result)  # A suite also runs setUpClass and setUpModule.
+    return result.answer
+
+
+def main():
+    parser = argparse.ArgumentParser()
+    for option in ("copy", "original", "scratch", "answer", "file", "test", "trace"):
+        parser.add_argument("--" + option)
+    options = parser.parse_args()
+    del sys.argv[1:]
+
+    copy = os.path.realpath(options.copy)
+    answer_path = os.path.realpath(options.answer)
+    trace = options.trace and os.path.realpath(options.trace)
+    os.environ["TMPDIR"] = os.path.realpath(options.scratch)
+    enter_copy(copy, options.original)
+    if trace:
+        break_it_watch.trace_lines(copy, trace)
+
+    save, encode = open, json.dumps  # A test may leave these replaced by mocks.
+    try:
+        answer = with_unittest(options.file, options.test)
+    except unittest.SkipTest:
+        answer = skipped()
+    except BaseException as error:
+        answer = failed_with(error)
+
+    with save(answer_path, "w") as file:
+        file.write(encode(answer))
+
+
+if __name__ == "__main__":
+    main()

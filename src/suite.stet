@@ -1,0 +1,33 @@
+// The client's test suite, as the rest of the program sees it.
+import ./changes { Change, Line }
+import ./ledger { Outcome, TestName }
+
+pub type Request =
+  | list(file: Text)
+  | trace(TestName)  // Runs a test on the unchanged code, and notes the lines that it reaches.
+  | run(TestName, Change?)
+
+// A file that could be listed counts as having passed.
+pub data Reply {
+  outcome: Outcome,
+  took: Duration,
+  names: List<Text> = [],
+  lines: Set<Line> = Set(),
+}
+
+// Neither of these says anything about a test.
+pub type Trouble = interrupted | broken(message: Text)
+
+pub port Suite {
+  // Each call gets a new copy of the project, and its process is stopped after `limit`.
+  ask(request: Request, limit: Duration) within forever -> replied(Reply) | failed(Trouble)
+}
+
+pub fn ask(request: Request, limit: Duration) -> Reply {
+  match Suite.ask(request, limit) {
+    :replied(reply) => reply
+    :failed(trouble) => fail trouble
+    :timed_out | :canceled => fail Trouble.interrupted
+    :malformed => fail Trouble.broken("a test's result was lost")
+  }
+}
