@@ -1,24 +1,34 @@
 // break-it PROJECT [OPTIONS]
 import cli
+import cores
 import glob
 import io
-import ./ledger { TestName }
 import ./project
 import ./python { Python }
 import ./selection { Selection }
 import ./suite { Suite }
+import ./survey
 
 // Runs each test of a Python project, and counts the changes that it reaches.
 data Options {
   project: cli.File,
-  only: List<Text>,      // change only the files or folders that match
-  tests: List<Text>,     // the files that hold tests, if they aren't test_*.py or *_test.py
-  python: cli.Setting?,  // the interpreter, such as a virtual environment's (default python3)
+  jobs: Jobs?,                // how many tests to run at once (default: one for each core)
+  test_time: TimeLimit = 1m,  // set aside a test that takes longer on the unchanged code
+  only: List<Text>,           // change only the files or folders that match
+  tests: List<Text>,          // the files that hold tests, if they aren't test_*.py or *_test.py
+  python: cli.Setting?,       // the interpreter, such as a virtual environment's (default python3)
 }
 
 Options is cli.Cli {
-  project as "PROJECT", only as "--only GLOB", tests as "--tests GLOB"
+  project as "PROJECT"
+  jobs as "-j --jobs N"
+  only as "--only GLOB"
+  tests as "--tests GLOB"
+  python as "--python PROGRAM"
 }
+
+type Jobs = Size where it >= 1, "has to be at least 1"
+type TimeLimit = Duration where it > 0s, "has to be more than 0s"
 
 fn read_patterns(texts: [Text]) -> List<glob.Pattern> {
   texts.map(text => glob.Pattern.read(text.trim_suffix("/"), glob.Options {}))
@@ -32,12 +42,9 @@ fn run(options: Options) {
   files = selection.test_files(client)
   interpreter = options.python?.setting() else "python3"
   with Suite = Python { interpreter, project: client, original: io.real_path(root) } {
-    for file in files {
-      for name in suite.ask(:list(file), 1m).names {
-        traced = suite.ask(:trace(TestName { file, name }), 1m)
-        reached = ledger.changes_reached(changes, traced.lines)
-        Console.print("{name}: {traced.outcome}, reaches {reached.size}")
-      }
+    jobs = options.jobs else cores.count()
+    for test in survey.run(files, changes, jobs, options.test_time).ledger.tests {
+      Console.print("{test.name.name}: {test.unchanged}, reaches {test.reaches.size}")
     }
   }
 }

@@ -19,5 +19,5 @@ END
 diff - out <<'END'
 Double.test_later: skipped, reaches 0
 Double.test_two: passed, reaches 3
-test_wrong: failed("AssertionError: not five"), reaches 3
+test_wrong: failed("AssertionError: not five"), reaches 0
 END

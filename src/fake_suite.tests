@@ -1,0 +1,55 @@
+// A suite whose tests do as they're told, in simulated time. Its code has one change on each line.
+import sim
+import ./changes { Change, Line }
+import ./faults { Fault }
+import ./ledger { Outcome }
+import ./suite { Reply, Request, Suite }
+
+pub data FakeTest {
+  name: Text,
+  reaches: List<Size>,
+  catches: List<Size> = [],
+  loops_on: List<Size> = [],
+  // It fails every run after this many, whatever the code.
+  good_runs: Int = Int.max_value(),
+  takes: Duration = 1s,
+}
+
+pub data Run { test: Text, change: Size?, outcome: Outcome }
+
+pub shared type FakeSuite { pub tests: List<FakeTest>, pub runs: List<Run> = [] }
+
+pub fn change_at(line: Size, function: Str = "f") -> Change {
+  fault = Fault { start: line, end: line + 1, replacement: "" }
+  Change { file: 0, fault, function, line, first_line: line, last_line: line }
+}
+
+pub FakeSuite is Suite {
+  fn ask(edit self, request: Request, limit: Duration) -> Suite.ask {
+    (name, change): (Text, Size?) = match request {
+      :list("test_good.py") => {
+        return :replied(Reply { outcome: :passed, took: 0s, names: @tests.map(test => test.name) })
+      }
+      :list(_) => return :replied(Reply { outcome: :failed("ImportError"), took: 0s })
+      :trace(test) => (test.name, none)
+      :run(test, planted) => (test.name, planted?.line)
+    }
+
+    test = copy (@tests.first_where(each => each.name == name) else panic("no such test"))
+    outcome: Outcome = if @runs.count(run => run.test == name) >= test.good_runs {
+      :failed("flaky")
+    } else if test.takes > limit or (change is some(line) and test.loops_on.has(line)) {
+      :timed_out
+    } else if change is some(line) and test.catches.has(line) {
+      :failed("caught")
+    } else {
+      :passed
+    }
+
+    @runs.push(Run { test: name, change, outcome })
+    took = if outcome is :timed_out { limit } else { test.takes }
+    Sim.delay(took.ms())
+    lines = Set.of(test.reaches.map(number => Line { file: 0, number }))
+    :replied(Reply { outcome, took, lines })
+  }
+}
