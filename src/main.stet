@@ -8,8 +8,9 @@ import ./python { Python }
 import ./selection { Selection }
 import ./suite { Suite }
 import ./survey
+import ./trials
 
-// Runs each test of a Python project, and counts the changes that it reaches.
+// Plants small faults in copies of a Python project, and shows which ones its tests don't notice.
 data Options {
   project: cli.File,
   jobs: Jobs?,                // how many tests to run at once (default: one for each core)
@@ -43,8 +44,10 @@ fn run(options: Options) {
   interpreter = options.python?.setting() else "python3"
   with Suite = Python { interpreter, project: client, original: io.real_path(root) } {
     jobs = options.jobs else cores.count()
-    for test in survey.run(files, changes, jobs, options.test_time).ledger.tests {
-      Console.print("{test.name.name}: {test.unchanged}, reaches {test.reaches.size}")
+    surveyed = survey.run(files, changes, jobs, options.test_time)
+    results = trials.run(changes, surveyed.ledger, jobs)
+    for index, change in changes {
+      Console.print("line {change.line}: {results.verdict(index)}")
     }
   }
 }

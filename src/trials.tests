@@ -1,0 +1,117 @@
+import sim
+import tasks
+import ./changes { Change }
+import ./fake_suite { FakeSuite, FakeTest, change_at }
+import ./ledger { Ledger, Verdict }
+import ./suite { Suite, Trouble }
+import ./survey
+
+with Suite = FakeSuite { tests: [] }
+
+fn changes_on_lines(count: Size) -> List<Change> { List.filled_by(count, line => change_at(line)) }
+
+fn surveyed(changes: [Change]) -> Ledger { survey.run(["test_good.py"], changes, 4, 1m).ledger }
+
+fn verdicts(count: Size, jobs: Size = 1) -> List<Verdict> {
+  changes = changes_on_lines(count)
+  ledger = run(changes, surveyed(changes), jobs)
+  List.filled_by(count, change => ledger.verdict(change))
+}
+
+test "a change is caught, unnoticed or unreached" {
+  Suite.tests = [
+    FakeTest { name: "weak", reaches: [0, 1] },
+    FakeTest { name: "strong", reaches: [0], catches: [0] },
+  ]
+  expect verdicts(3) == [:caught(1), :unnoticed, :unreached]
+}
+
+test "a run that loops forever is stopped, and catches the change" {
+  Suite.tests = [FakeTest { name: "a", reaches: [0], loops_on: [0] }]
+  started = Clock.monotonic()
+  expect verdicts(1) == [:caught(0)]
+  expect Clock.monotonic() - started < 12s
+}
+
+test "the changes that a flaky test caught are tried again without it" {
+  Suite.tests = [
+    FakeTest { name: "flaky", reaches: [0, 1, 2], catches: [0, 1], good_runs: 6, takes: 1ms },
+    FakeTest { name: "steady", reaches: [0, 1], catches: [1] },
+  ]
+  expect verdicts(3) == [:unnoticed, :caught(1), :unreached]
+}
+
+test "trials run at the same time, up to the number of jobs" {
+  sim.set_max_delay(0ms)
+  Suite.tests = [FakeTest { name: "a", reaches: [0, 1, 2, 3, 4, 5] }]
+  changes = changes_on_lines(6)
+  ledger = surveyed(changes)
+  started = Clock.monotonic()
+  _ = run(changes, ledger, 3)
+  expect Clock.monotonic() - started == 2s
+}
+
+test "an alarm doesn't count if the work is interrupted before its control run ends" {
+  sim.set_max_delay(0ms)
+  Suite.tests = [FakeTest { name: "a", reaches: [0], catches: [0] }]
+  changes = changes_on_lines(1)
+  ledger = surveyed(changes)
+  expect tasks.limit_waits(1500ms, () => run(changes, ledger, 1)).verdict(0) == :untried
+}
+
+test "a test that can't be started stops the trials, and catches nothing" {
+  Suite.tests = [FakeTest { name: "a", reaches: [0, 1] }]
+  changes = changes_on_lines(2)
+  ledger = surveyed(changes)
+  Suite.ask.answer_next(:failed(:broken("the disk is full")))
+  expect run(changes, ledger, 2) fails Trouble.broken("the disk is full")
+}
+
+type Response = misses_line | passes | fails_on_it | loops
+data Behavior { responses: [Response; 4], good_runs: u8?, tenths: u8 }
+type Behaviors = List<Behavior> where it.size <= 5
+
+fn fake_test(name: Text, behavior: Behavior) -> FakeTest {
+  var test = FakeTest { name, reaches: [], takes: 100ms * Int(behavior.tenths) }
+  if behavior.good_runs is some(count) { test.good_runs = Int(count) % 10 }
+  for line, response in behavior.responses {
+    if response != :misses_line { test.reaches.push(line) }
+    if response == :fails_on_it { test.catches.push(line) }
+    if response == :loops { test.loops_on.push(line) }
+  }
+
+  test
+}
+
+// Judges a verdict by the spec's words, from the runs that the suite saw.
+fn expect_fair(line: Size, verdict: Verdict) {
+  reliable = Suite.tests.filter(test => {
+    not Suite.runs.any(
+      run => run.test == test.name and run.change is none and run.outcome != :passed
+    )
+  })
+
+  judges = reliable.filter(test => test.reaches.has(line)).map(test => test.name)
+  runs = Suite.runs.filter(run => run.change == line)
+  expect runs.all(run => Suite.tests.any(test => test.name == run.test and test.reaches.has(line)))
+
+  if verdict is :caught(test) {
+    name = Suite.tests[test].name
+    expect judges.has(name) and runs.any(run => run.test == name and run.outcome != :passed)
+  } else if judges.is_empty() {
+    expect verdict == :unreached
+  } else {
+    expect verdict == :unnoticed
+    expect judges.all(name => runs.any(run => run.test == name and run.outcome == :passed))
+  }
+}
+
+test "whatever the tests do, and in whatever order, the verdicts follow the spec" (
+  behaviors: Behaviors,
+  jobs: u8,
+) {
+  Suite.tests = List.filled_by(behaviors.size, at => fake_test("test {at}", behaviors[at]))
+  simulate(only: [], () => {
+    for line, verdict in verdicts(4, 1 + Int(jobs) % 4) { expect_fair(line, verdict) }
+  })
+}
