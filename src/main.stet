@@ -1,23 +1,26 @@
 // break-it PROJECT [OPTIONS]
+//
+// Exits with 0 if every change was caught, 1 if some weren't, and 2 if it couldn't do its work.
 import cli
 import cores
 import glob
 import io
 import ./project
 import ./python { Python }
+import ./report { Results }
 import ./selection { Selection }
-import ./suite { Suite }
+import ./suite { Suite, Trouble }
 import ./survey
 import ./trials
 
 // Plants small faults in copies of a Python project, and shows which ones its tests don't notice.
 data Options {
   project: cli.File,
-  jobs: Jobs?,                // how many tests to run at once (default: one for each core)
+  jobs: Jobs?,                // how many tests to run at once, by default one for each core
   test_time: TimeLimit = 1m,  // set aside a test that takes longer on the unchanged code
   only: List<Text>,           // change only the files or folders that match
   tests: List<Text>,          // the files that hold tests, if they aren't test_*.py or *_test.py
-  python: cli.Setting?,       // the interpreter, such as a virtual environment's (default python3)
+  python: cli.Setting?,       // the interpreter, such as a virtual environment's (default: python3)
 }
 
 Options is cli.Cli {
@@ -28,32 +31,74 @@ Options is cli.Cli {
   python as "--python PROGRAM"
 }
 
-type Jobs = Size where it >= 1, "has to be at least 1"
+type Jobs = Int where it >= 1
 type TimeLimit = Duration where it > 0s, "has to be more than 0s"
 
+// Why there's no report.
+data Refusal { message: Text }
+
 fn read_patterns(texts: [Text]) -> List<glob.Pattern> {
-  texts.map(text => glob.Pattern.read(text.trim_suffix("/"), glob.Options {}))
+  texts.map(text => {
+    glob.Pattern.read(text.trim_suffix("/"), glob.Options {}) catch e {
+      fail Refusal { message: "bad pattern {text}: {e}" }
+    }
+  })
 }
 
-fn run(options: Options) {
+fn say(message: Str) { io.print_error("break-it: {message}") }
+
+fn investigate(options: Options) -> Results {
   selection = Selection { only: read_patterns(options.only), tests: read_patterns(options.tests) }
   root = options.project.path()
-  client = project.read(root)
-  changes = selection.changes(client)
-  files = selection.test_files(client)
-  interpreter = options.python?.setting() else "python3"
-  with Suite = Python { interpreter, project: client, original: io.real_path(root) } {
-    jobs = options.jobs else cores.count()
-    surveyed = survey.run(files, changes, jobs, options.test_time)
-    results = trials.run(changes, surveyed.ledger, jobs)
-    for index, change in changes {
-      Console.print("line {change.line}: {results.verdict(index)}")
+  if io.is_within(io.temp_folder(), root) {
+    fail Refusal {
+      message: "the copies would be inside the project, so set TMPDIR to another folder",
     }
   }
+
+  client = project.read(root)
+  for path in client.left_out {
+    say("left {path} out of the copies: it isn't a file in the project")
+  }
+
+  changes = selection.changes(client)
+  if changes.is_empty() { fail Refusal { message: "found no Python code to change" } }
+  files = selection.test_files(client)
+  if files.is_empty() {
+    fail Refusal { message: "found no test files, so name them with --tests" }
+  }
+
+  jobs = options.jobs else cores.count()
+  interpreter = options.python?.setting() else "python3"
+  with Suite = Python { interpreter, project: client, original: io.real_path(root) } {
+    say("running the tests on the unchanged code")
+    surveyed = survey.run(files, changes, jobs, options.test_time)
+    ledger = trials.run(changes, surveyed.ledger, jobs)
+    Results { project: client, changes, ledger, unloaded: surveyed.unloaded }
+  }
+}
+
+fn run(options: Options) -> u8 {
+  results = investigate(options)
+  io.write_stdout(results.text())
+  if results.ledger.has_every_test
+      and results.ledger.tests.all(test => test.unchanged is not :passed) {
+    fail Refusal { message: "no test passes on the unchanged code" }
+  }
+
+  if results.is_all_caught() { 0 } else { 1 }
 }
 
 fn main() -> u8 {
   options = cli.read<Options>("break-it") catch e { return cli.report(e) }
-  run(options) catch e { return io.report(2, "break-it: {e}") }
-  0
+  run(options) catch e {
+    say(match e {
+      Refusal(refusal) => refusal.message
+      io.Error(cause) => "{cause}"
+      Trouble(:broken(message)) => message
+      Trouble(:interrupted) => "interrupted"
+    })
+
+    2
+  }
 }

@@ -10,7 +10,7 @@ pub data UnloadedFile { path: Text, outcome: Outcome }
 pub data Survey { ledger: Ledger, unloaded: List<UnloadedFile> }
 
 // If it's interrupted, it returns what it has learned so far.
-pub fn run(files: [Text], changes: [Change], jobs: Size, limit: Duration) -> Survey {
+pub fn run(files: [Text], changes: [Change], jobs: Int, limit: Duration) -> Survey {
   listings = tasks.map(files, max_tasks: jobs, file => {
     unless_interrupted(() => suite.ask(:list(file), limit))
   })

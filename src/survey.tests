@@ -12,7 +12,7 @@ with Suite = FakeSuite {
   ],
 }
 
-fn survey(jobs: Size) -> Survey {
+fn survey(jobs: Int) -> Survey {
   run(["test_bad.py", "test_good.py"], [change_at(0), change_at(1)], jobs, 1m)
 }
 

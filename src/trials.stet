@@ -51,14 +51,14 @@ fn Progress.snapshot(self) -> Ledger { @ledger }
 fn time_limit(usual: Duration) -> Duration { 3s + usual * 5 }
 
 // Returns the ledger when every trial has ended, or as it stands if the work is interrupted.
-pub fn run(changes: [Change], take ledger: Ledger, jobs: Size) -> Ledger {
+pub fn run(changes: [Change], take ledger: Ledger, jobs: Int) -> Ledger {
   with Board = Progress { changes, ledger } {
     try_all(changes, jobs) catch Trouble.interrupted {}
     Board.snapshot()
   }
 }
 
-fn try_all(changes: [Change], jobs: Size) {
+fn try_all(changes: [Change], jobs: Int) {
   // A test that turns out to be unreliable reopens the changes that it had caught.
   loop {
     open = Board.open_changes()

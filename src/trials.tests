@@ -12,7 +12,7 @@ fn changes_on_lines(count: Size) -> List<Change> { List.filled_by(count, line =>
 
 fn surveyed(changes: [Change]) -> Ledger { survey.run(["test_good.py"], changes, 4, 1m).ledger }
 
-fn verdicts(count: Size, jobs: Size = 1) -> List<Verdict> {
+fn verdicts(count: Size, jobs: Int = 1) -> List<Verdict> {
   changes = changes_on_lines(count)
   ledger = run(changes, surveyed(changes), jobs)
   List.filled_by(count, change => ledger.verdict(change))

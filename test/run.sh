@@ -1,23 +1,15 @@
 #!/bin/sh
-# Tests the built program, $PROGRAM. It runs in an empty folder.
+# Runs the built program, $PROGRAM, on the example. It starts in an empty folder.
 set -eu
+here=$(dirname "$0")
 
-mkdir client
-printf 'def double(n):\n    return 2 * n\n' > client/sample.py
-cat > client/test_sample.py <<'END'
-import unittest
-from sample import double
+cp -R "$here/../example" client
+mkdir temp
+status=0
+TMPDIR=$PWD/temp "$PROGRAM" client > out || status=$?
+diff "$here/example.out" out
+test $status = 1
 
-class Double(unittest.TestCase):
-    def test_two(self): self.assertEqual(double(1), 2)
-    @unittest.skip("later")
-    def test_later(self): pass
-
-def test_wrong(): assert double(2) == 5, "not five"
-END
-"$PROGRAM" client > out
-diff - out <<'END'
-line 2: caught(1)
-line 2: caught(1)
-line 2: unnoticed
-END
+# The project is as it was, and no copy is left.
+diff -r "$here/../example" client
+test -z "$(ls -A temp)"

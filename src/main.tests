@@ -1,0 +1,41 @@
+// These tests run the real main on a simulated machine. The scripts in test/ use a real Python.
+import server/scenarios { CommandResult, run_command }
+
+fn with_tool(scene: fn()) {
+  files: List<(Str, [u8])> = [
+    ("client/a.py", "x = 1"),
+    ("client/test_a.py", ""),
+    ("untested/a.py", "x = 1"),
+    ("tmp/keep", ""),
+  ]
+
+  // Every program ends at once, as one that isn't Python might.
+  scenarios.run(main, autostart: false, files: files, other_programs: _ => 7, scene)
+}
+
+fn refusal(message: Str) -> CommandResult {
+  CommandResult { exit_code: 2, stderr: "break-it: {message}\n" }
+}
+
+test "it refuses what it can't work on" with scenarios {
+  with_tool(() => {
+    expect run_command("absent") == refusal(`"absent": no such file or folder`)
+    expect run_command("untested") == refusal("found no test files, so name them with --tests")
+    expect run_command("client --only b.py") == refusal("found no Python code to change")
+    expect run_command("/")
+      == refusal("the copies would be inside the project, so set TMPDIR to another folder")
+    for option in ["--jobs 0", "--test-time 0s", `--only {a`] {
+      expect run_command("client {option}").exit_code == 2
+    }
+  })
+}
+
+test "if no test passes, it says why and calls nothing unnoticed" with scenarios {
+  with_tool(() => {
+    result = run_command("client")
+    expect result.exit_code == 2
+    expect result.stdout.contains("test_a.py, as a whole: it exited early, with code 7")
+    expect result.stdout.ends_with("0 caught, 0 unnoticed, 1 reached by no reliable test.\n")
+    expect result.stderr.ends_with("no test passes on the unchanged code\n")
+  })
+}
