@@ -3,6 +3,7 @@
 import tasks
 import ./changes { Change }
 import ./ledger { Ledger, Outcome, TestName }
+import ./ranking { History }
 import ./suite { Trouble }
 
 // The next test to run in a trial.
@@ -11,7 +12,7 @@ data Pick { test: Size, name: TestName, limit: Duration }
 // What the trials share.
 shared port Board = Progress { open_changes, pick, record, record_unchanged, snapshot }
 
-type Progress { changes: List<Change>, ledger: Ledger }
+type Progress { changes: List<Change>, ledger: Ledger, history: History = History.new() }
 
 fn Progress.open_changes(self) -> List<Size> {
   var open = List<Size>()
@@ -32,11 +33,12 @@ fn Progress.pick(self, change: Size) -> Pick? {
       and not @ledger.outcomes.has((change, test))
   }
 
-  test = try @ledger.pending(change).first()
+  test = try @history.likeliest(@ledger.pending(change), @ledger.tests, @changes[change])
   Pick { test, name: @ledger.tests[test].name, limit: time_limit(@ledger.tests[test].took) }
 }
 
 fn Progress.record(edit self, change: Size, test: Size, outcome: Outcome) {
+  @history.learn(test, @changes[change], outcome.is_alarm())
   @ledger.record(change, test, outcome)
 }
 

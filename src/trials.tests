@@ -41,6 +41,18 @@ test "the changes that a flaky test caught are tried again without it" {
   expect verdicts(3) == [:unnoticed, :caught(1), :unreached]
 }
 
+test "once a test has caught a change, it's run first on those nearby" {
+  lines: List<Size> = [0, 1, 2, 3, 4]
+  for number in 0..9 {
+    Suite.tests.push(FakeTest { name: "weak {number}", reaches: lines })
+  }
+
+  Suite.tests.push(FakeTest { name: "strong", reaches: lines, catches: lines, takes: 2s })
+  expect verdicts(5).all(verdict => verdict == :caught(9))
+  expect Suite.runs.count(run => run.change == 0) == 10
+  expect Suite.runs.count(run => run.change is some(1..=4)) == 4
+}
+
 test "trials run at the same time, up to the number of jobs" {
   sim.set_max_delay(0ms)
   Suite.tests = [FakeTest { name: "a", reaches: [0, 1, 2, 3, 4, 5] }]
