@@ -1,7 +1,7 @@
 // Learns which tests catch faults where, so that the likeliest run first. This only decides the
 // order of the runs, and never which of them a verdict needs.
 import ./changes { Change }
-import ./ledger { Test }
+import ./ledger { Ledger, Test }
 
 type Place = file(Size) | function(file: Size, name: Text) | statement(file: Size, line: Size)
 data Tally { runs: Int = 0, catches: Int = 0 }
@@ -55,4 +55,20 @@ fn History.chance(self, test: Size, guess: F64, change: Change) -> F64 {
 fn first_guess(test: Test, change: Change) -> F64 {
   function = change.function.split('.').last() else ""
   if test.name.name.lower_ascii().contains(function.lower_ascii()) { 0.5 } else { 0.2 }
+}
+
+// Returns the changes that still have tests to run, in an order that shares the time evenly among
+// functions. So if time runs out, little has been spent on any one of them.
+pub fn open_changes(changes: [Change], ledger: Ledger) -> List<Size> {
+  var spent = Map<(Size, Text), Duration>(), queue = List<(Duration, Size)>()
+  for index, change in changes {
+    pending = ledger.pending(index)
+    if pending.is_empty() { continue }
+    edit total = spent.get_or_insert((change.file, change.function), 0s)
+    for test in pending { total += ledger.tests[test].took }
+    queue.push((total, index))
+  }
+
+  queue.sort()
+  queue.map(((_, index)) => index)
 }

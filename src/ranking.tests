@@ -1,5 +1,5 @@
 import ./fake_suite { change_at }
-import ./ledger { Test, TestName }
+import ./ledger { Ledger, Test, TestName }
 
 fn test_named(name: Str, took: Duration = 1s) -> Test {
   Test { name: TestName { file: "t.py", name }, unchanged: :passed, took, reaches: Set() }
@@ -26,4 +26,12 @@ test "a test that keeps missing makes way for one that hasn't been tried" {
   var history = History.new()
   history.learn(0, change_at(1), false)
   expect history.likeliest([0, 1], [test_named("a", 1s), test_named("b", 2s)], change_at(2)) == 1
+}
+
+test "functions take turns, and one with slow tests gets fewer" {
+  functions = ["a", "a", "a", "b", "b", "slow", "unreached"]
+  changes = List.filled_by(functions.size, line => change_at(line, functions[line]))
+  quick = Test { ..test_named("quick", 1s), reaches: Set.of([0, 1, 2, 3, 4]) }
+  slow = Test { ..test_named("slow", 2500ms), reaches: Set.of([5]) }
+  expect open_changes(changes, Ledger.new([quick, slow], true)) == [0, 3, 1, 4, 5, 2]
 }

@@ -14,14 +14,7 @@ shared port Board = Progress { open_changes, pick, record, record_unchanged, sna
 
 type Progress { changes: List<Change>, ledger: Ledger, history: History = History.new() }
 
-fn Progress.open_changes(self) -> List<Size> {
-  var open = List<Size>()
-  for change in 0..@changes.size {
-    if not @ledger.pending(change).is_empty() { open.push(change) }
-  }
-
-  open
-}
+fn Progress.open_changes(self) -> List<Size> { ranking.open_changes(@changes, @ledger) }
 
 fn Progress.pick(self, change: Size) -> Pick? {
   // Only a reliable test that reaches the change is run against it, and only once.
