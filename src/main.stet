@@ -5,6 +5,9 @@ import cli
 import cores
 import glob
 import io
+import sockets
+import tasks
+import ./messages
 import ./project
 import ./python { Python }
 import ./report { Results }
@@ -16,6 +19,7 @@ import ./trials
 // Plants small faults in copies of a Python project, and shows which ones its tests don't notice.
 data Options {
   project: cli.File,
+  time: TimeLimit = 10m,      // when to stop running tests, and report
   jobs: Jobs?,                // how many tests to run at once, by default one for each core
   test_time: TimeLimit = 1m,  // set aside a test that takes longer on the unchanged code
   only: List<Text>,           // change only the files or folders that match
@@ -25,6 +29,7 @@ data Options {
 
 Options is cli.Cli {
   project as "PROJECT"
+  time as "-t --time TIME"
   jobs as "-j --jobs N"
   only as "--only GLOB"
   tests as "--tests GLOB"
@@ -34,7 +39,10 @@ Options is cli.Cli {
 type Jobs = Int where it >= 1
 type TimeLimit = Duration where it > 0s, "has to be more than 0s"
 
-// Why there's no report.
+// How long there is after a signal to stop the tests and remove their copies.
+const cleanup_time = 15s
+
+// Why the command couldn't do its work.
 data Refusal { message: Text }
 
 fn read_patterns(texts: [Text]) -> List<glob.Pattern> {
@@ -44,8 +52,6 @@ fn read_patterns(texts: [Text]) -> List<glob.Pattern> {
     }
   })
 }
-
-fn say(message: Str) { io.print_error("break-it: {message}") }
 
 fn investigate(options: Options) -> Results {
   selection = Selection { only: read_patterns(options.only), tests: read_patterns(options.tests) }
@@ -58,7 +64,7 @@ fn investigate(options: Options) -> Results {
 
   client = project.read(root)
   for path in client.left_out {
-    say("left {path} out of the copies: it isn't a file in the project")
+    messages.say("left {path} out of the copies: it isn't a file in the project")
   }
 
   changes = selection.changes(client)
@@ -71,16 +77,20 @@ fn investigate(options: Options) -> Results {
   jobs = options.jobs else cores.count()
   interpreter = options.python?.setting() else "python3"
   with Suite = Python { interpreter, project: client, original: io.real_path(root) } {
-    say("running the tests on the unchanged code")
-    surveyed = survey.run(files, changes, jobs, options.test_time)
-    ledger = trials.run(changes, surveyed.ledger, jobs)
-    Results { project: client, changes, ledger, unloaded: surveyed.unloaded }
+    tasks.limit_waits(options.time, () => {
+      surveyed = survey.run(files, changes, jobs, options.test_time)
+      ledger = trials.run(changes, surveyed.ledger, jobs)
+      Results { project: client, changes, ledger, unloaded: surveyed.unloaded }
+    })
   }
 }
 
 fn run(options: Options) -> u8 {
-  results = investigate(options)
+  // Ctrl-C ends the work just as the deadline does, so there's still a report.
+  (results, received) =
+    sockets.until_signal([:int, :term, :hup], cleanup_time, () => investigate(options))
   io.write_stdout(results.text())
+  if received is some(signal) { Signals.exit_with_signal(signal) }
   if results.ledger.has_every_test
       and results.ledger.tests.all(test => test.unchanged is not :passed) {
     fail Refusal { message: "no test passes on the unchanged code" }
@@ -92,7 +102,7 @@ fn run(options: Options) -> u8 {
 fn main() -> u8 {
   options = cli.read<Options>("break-it") catch e { return cli.report(e) }
   run(options) catch e {
-    say(match e {
+    messages.say(match e {
       Refusal(refusal) => refusal.message
       io.Error(cause) => "{cause}"
       Trouble(:broken(message)) => message

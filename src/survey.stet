@@ -2,6 +2,7 @@
 import tasks
 import ./changes { Change }
 import ./ledger { Ledger, Outcome, Test, TestName }
+import ./messages
 import ./suite { Trouble }
 
 // A file whose tests couldn't even be listed.
@@ -24,8 +25,9 @@ pub fn run(files: [Text], changes: [Change], jobs: Int, limit: Duration) -> Surv
     }
   }
 
-  tests = tasks.map(names, max_tasks: jobs, name => {
-    unless_interrupted(() => measure(name, changes, limit))
+  tests = tasks.map_index(names.size, max_tasks: jobs, at => {
+    messages.show_progress("checking test", at, names.size)
+    unless_interrupted(() => measure(names[at], changes, limit))
   })
 
   has_every_test = not listings.has(none) and not tests.has(none)

@@ -3,6 +3,7 @@
 import tasks
 import ./changes { Change }
 import ./ledger { Ledger, Outcome, TestName }
+import ./messages
 import ./ranking { History }
 import ./suite { Trouble }
 
@@ -58,7 +59,10 @@ fn try_all(changes: [Change], jobs: Int) {
   loop {
     open = Board.open_changes()
     if open.is_empty() { return }
-    tasks.each_index(open.size, max_tasks: jobs, at => try_change(open[at], changes[open[at]]))
+    tasks.each_index(open.size, max_tasks: jobs, at => {
+      messages.show_progress("trying change", at, open.size)
+      try_change(open[at], changes[open[at]])
+    })
   }
 }
 

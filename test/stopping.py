@@ -1,0 +1,65 @@
+#!/usr/bin/env python3
+"""The command stops on time or at a signal, reports what it knows, and leaves nothing running."""
+import os
+import signal
+import sys
+import time
+import unittest
+
+sys.dont_write_bytecode = True
+from harness import Case
+
+
+class Stopping(Case):
+    def write_test_that_hangs(self, condition):
+        """The test ignores SIGTERM, and starts a process in a session of its own."""
+        self.pids = self.outside / "pids"
+        self.write("app.py", "ready = True")
+        self.write("test_app.py", f"""
+            import os, signal, subprocess, time, app
+            def test_waits():
+                if {condition}:
+                    signal.signal(signal.SIGTERM, signal.SIG_IGN)
+                    child = subprocess.Popen(["sleep", "100"], start_new_session=True)
+                    with open("{self.pids}.new", "w") as file:
+                        print(os.getpid(), child.pid, file=file)
+                    os.rename("{self.pids}.new", "{self.pids}")
+                    time.sleep(100)
+            """)
+
+    def assert_nothing_is_running(self):
+        for pid in self.pids.read_text().split():
+            self.assertRaises(ProcessLookupError, os.kill, int(pid), 0)
+
+    def test_an_endless_run_is_stopped(self):
+        self.write_test_that_hangs("not app.ready")
+        self.assertIn("1 caught (1 by a run that had to be stopped)", self.report(exit_code=0))
+        self.assert_nothing_is_running()
+
+    def test_a_test_that_always_hangs_is_set_aside(self):
+        self.write_test_that_hangs("True")
+        report = self.report("--test-time=4s", exit_code=2)
+        self.assertIn("test_app.py: test_waits: it took too long", report)
+        self.assert_nothing_is_running()
+
+    def test_time_runs_out_before_the_tests_are_known(self):
+        self.write_test_that_hangs("True")
+        started = time.monotonic()
+        report = self.report("--time=4s", exit_code=1)
+        self.assertLess(time.monotonic() - started, 10)
+        self.assertIn("0 caught, 0 unnoticed, 1 never tried for lack of time", report)
+        self.assertNotIn("Set aside", report)
+        self.assert_nothing_is_running()
+
+    def test_a_signal_is_not_taken_for_an_endless_run(self):
+        self.write_test_that_hangs("not app.ready")
+        process = self.start()
+        while not self.pids.exists() and process.poll() is None:
+            time.sleep(0.02)
+        process.send_signal(signal.SIGTERM)
+        report = self.finish(process, -signal.SIGTERM)
+        self.assertIn("0 caught, 0 unnoticed, 1 never tried for lack of time", report)
+        self.assert_nothing_is_running()
+
+
+unittest.main()
