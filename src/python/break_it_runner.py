@@ -43,9 +43,12 @@ def enter_copy(copy, original):
             roots.append(twin)
 
     sys.path[:0] = roots
-    os.chdir(copy)
     os.environ["PWD"] = copy
-    return roots
+    os.environ["PYTHONDONTWRITEBYTECODE"] = "1"
+    helpers = os.path.dirname(os.path.realpath(__file__))
+    inherited = os.environ.get("PYTHONPATH", "").split(os.pathsep)
+    os.environ["PYTHONPATH"] = os.pathsep.join(filter(None, [helpers, *roots, *inherited]))
+    os.chdir(copy)
 
 
 def import_test_file(path):
@@ -142,11 +145,12 @@ def main():
 
     copy = os.path.realpath(options.copy)
     answer_path = os.path.realpath(options.answer)
-    trace = options.trace and os.path.realpath(options.trace)
+    os.environ["BREAK_IT_COPY"] = copy
+    if options.trace:
+        os.environ["BREAK_IT_TRACE"] = os.path.realpath(options.trace)
     os.environ["TMPDIR"] = os.path.realpath(options.scratch)
     enter_copy(copy, options.original)
-    if trace:
-        break_it_watch.trace_lines(copy, trace)
+    break_it_watch.start()
 
     save, encode = open, json.dumps  # A test may leave these replaced by mocks.
     try:

@@ -9,6 +9,12 @@ from os import close, fsencode, open as open_descriptor, write
 from os.path import exists, realpath
 
 
+def start():
+    """Takes its settings from the environment, which is how they reach a test's own children."""
+    if "BREAK_IT_TRACE" in os.environ:
+        trace_lines(os.environ["BREAK_IT_COPY"], os.environ["BREAK_IT_TRACE"])
+
+
 def path_below(folder, path):
     """Returns `path` relative to `folder`, or None if it's somewhere else."""
     full, prefix = realpath(path) + "/", folder.rstrip("/") + "/"

@@ -1,0 +1,90 @@
+#!/usr/bin/env python3
+"""The command finds a project's tests, and sees the lines that they reach, however they do it."""
+import sys
+import unittest
+
+sys.dont_write_bytecode = True
+from harness import Case
+
+ANSWER = "def answer():\n    return 42\n"
+
+
+class Reach(Case):
+    def assert_caught(self, **variables):
+        self.assertIn("1 change: 1 caught", self.report(exit_code=0, **variables))
+
+    def test_only_tests_that_reach_the_line_are_run(self):
+        log = self.outside / "log"
+        self.write("app.py", ANSWER)
+        self.write("test_app.py", f"""
+            import app
+            def note(text):
+                with open("{log}", "a") as file:
+                    print(text, file=file)
+            def test_near(): note(app.answer())
+            def test_far(): note("far")
+            """)
+        self.assertIn("0 caught, 1 unnoticed", self.report(exit_code=1))
+        self.assertEqual(sorted(log.read_text().split()), ["42", "42", "43", "far", "far"])
+
+    def test_in_a_child_process(self):
+        self.write("app.py", ANSWER)
+        self.write("test_app.py", """
+            import subprocess, sys
+            def test_command():
+                code = "import app, os; os._exit(app.answer())"
+                assert subprocess.call([sys.executable, "-c", code], cwd="/") == 42
+            """)
+        self.assert_caught()
+
+    def test_in_a_thread(self):
+        self.write("app.py", ANSWER)
+        self.write("test_app.py", """
+            import app, concurrent.futures
+            def test_pool():
+                assert concurrent.futures.ThreadPoolExecutor().submit(app.answer).result() == 42
+            """)
+        self.assert_caught()
+
+    def test_after_the_trace_is_turned_off(self):
+        self.write("app.py", ANSWER)
+        self.write("test_app.py", """
+            import app, sys
+            def test_untraced():
+                sys.settrace(None)
+                assert app.answer() == 42
+            """)
+        self.assert_caught()
+
+    def test_a_constant_in_a_long_statement_at_import(self):
+        self.write("app.py", "SIZES = (\n    'small',\n    7,\n)\n")
+        self.write("test_app.py", "from app import SIZES\ndef test_sizes(): assert 7 in SIZES")
+        self.assert_caught()
+
+    def test_in_the_setup_of_a_class_in_a_package(self):
+        self.write("src/app/__init__.py", ANSWER)
+        self.write("tests/__init__.py", "")
+        self.write("tests/helpers.py", "from app import answer")
+        self.write("tests/test_app.py", """
+            import unittest
+            from .helpers import answer
+            class Answer(unittest.TestCase):
+                @classmethod
+                def setUpClass(cls): cls.value = answer()
+                def test_value(self):
+                    with self.subTest(): self.skipTest("only a part")
+                    with self.subTest(): self.assertEqual(self.value, 42)
+            """)
+        self.assert_caught()
+
+    def test_in_the_copy_when_the_original_is_on_the_path(self):
+        self.write("lib/app.py", ANSWER)
+        self.write("test_app.py", """
+            import app
+            class TestAnswer:
+                def test_value(self): assert app.answer() == 42
+            """)
+        self.assert_caught(PYTHONPATH=str(self.project / "lib"))
+
+
+unittest.main()
