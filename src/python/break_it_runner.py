@@ -146,6 +146,7 @@ def main():
     copy = os.path.realpath(options.copy)
     answer_path = os.path.realpath(options.answer)
     os.environ["BREAK_IT_COPY"] = copy
+    os.environ["BREAK_IT_ORIGINAL"] = options.original
     if options.trace:
         os.environ["BREAK_IT_TRACE"] = os.path.realpath(options.trace)
     os.environ["TMPDIR"] = os.path.realpath(options.scratch)

@@ -5,14 +5,38 @@ import sys
 import threading
 
 # These are bound now, since a test may replace them with mocks.
-from os import close, fsencode, open as open_descriptor, write
+from os import close, fsdecode, fsencode, open as open_descriptor, write
 from os.path import exists, realpath
+
+WRITE_FLAGS = os.O_WRONLY | os.O_RDWR | os.O_CREAT | os.O_TRUNC
+
+# Python's audit events that change a file, each with the arguments that name one.
+WRITING_EVENTS = {
+    "open": [0],
+    "os.chmod": [0],
+    "os.chown": [0],
+    "os.link": [0, 1],
+    "os.mkdir": [0],
+    "os.remove": [0],
+    "os.removexattr": [0],
+    "os.rename": [0, 1],
+    "os.rmdir": [0],
+    "os.setxattr": [0],
+    "os.symlink": [1],
+    "os.truncate": [0],
+    "os.utime": [0],
+    "shutil.rmtree": [0],
+    "sqlite3.connect": [0],
+}
 
 
 def start():
     """Takes its settings from the environment, which is how they reach a test's own children."""
-    if "BREAK_IT_TRACE" in os.environ:
-        trace_lines(os.environ["BREAK_IT_COPY"], os.environ["BREAK_IT_TRACE"])
+    copy = os.environ.get("BREAK_IT_COPY")
+    if copy:
+        guard_original(os.environ["BREAK_IT_ORIGINAL"], copy)
+        if "BREAK_IT_TRACE" in os.environ:
+            trace_lines(copy, os.environ["BREAK_IT_TRACE"])
 
 
 def path_below(folder, path):
@@ -27,6 +51,25 @@ def twin_in_copy(path, original, copy):
     if below is not None and exists(f"{copy}/{below}"):
         return f"{copy}/{below}".rstrip("/")
     return None
+
+
+def guard_original(original, copy):
+    """Stops a test that knows the original's full path from changing it, or from running it.
+
+    A test that ran the original would pass whatever was done to the copy.
+    """
+
+    def check(event, arguments):
+        if event == "exec":
+            file = getattr(arguments[0], "co_filename", "")
+            if file.startswith("/") and twin_in_copy(file, original, copy):
+                raise PermissionError(f"it runs the original {file}, and not the copy")
+        elif event in WRITING_EVENTS and (event != "open" or arguments[2] & WRITE_FLAGS):
+            for path in (arguments[at] for at in WRITING_EVENTS[event]):
+                if not isinstance(path, int) and path_below(original, fsdecode(path)) is not None:
+                    raise PermissionError(f"it would change the original {fsdecode(path)}")
+
+    sys.addaudithook(check)
 
 
 def trace_lines(copy, log):
