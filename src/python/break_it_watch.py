@@ -99,8 +99,8 @@ def trace_lines(copy, log):
     def on_call(frame, _event, _):
         name = frame.f_code.co_filename
         if name not in tracers:
-            path = path_below(copy, name)
-            tracers[name] = path and tracer_for(path) or None
+            path = None if name.startswith("<") else path_below(copy, name)
+            tracers[name] = tracer_for(path) if path else None
         return tracers[name]
 
     def make_up_for_lost_trace():
