@@ -22,6 +22,7 @@ data Options {
   time: TimeLimit = 10m,      // when to stop running tests, and report
   jobs: Jobs?,                // how many tests to run at once, by default one for each core
   test_time: TimeLimit = 1m,  // set aside a test that takes longer on the unchanged code
+  memory: Megabytes = 4096,   // how many megabytes a test's process may use
   only: List<Text>,           // change only the files or folders that match
   tests: List<Text>,          // the files that hold tests, if they aren't test_*.py or *_test.py
   python: cli.Setting?,       // the interpreter, such as a virtual environment's (default: python3)
@@ -37,6 +38,7 @@ Options is cli.Cli {
 }
 
 type Jobs = Int where it >= 1
+type Megabytes = Int where 1 <= it <= Int.max_value() >> 20
 type TimeLimit = Duration where it > 0s, "has to be more than 0s"
 
 // How long there is after a signal to stop the tests and remove their copies.
@@ -76,7 +78,8 @@ fn investigate(options: Options) -> Results {
 
   jobs = options.jobs else cores.count()
   interpreter = options.python?.setting() else "python3"
-  with Suite = Python { interpreter, project: client, original: io.real_path(root) } {
+  original = io.real_path(root)
+  with Suite = Python { interpreter, project: client, original, max_memory: options.memory << 20 } {
     tasks.limit_waits(options.time, () => {
       surveyed = survey.run(files, changes, jobs, options.test_time)
       ledger = trials.run(changes, surveyed.ledger, jobs)

@@ -4,6 +4,7 @@ import io
 import json { Json }
 import system
 import tasks
+import unix
 import ./changes { Line }
 import ./copies
 import ./ledger { Outcome }
@@ -17,6 +18,8 @@ pub data Python {
   project: Project,
   // The project's real path. It's text and not a Path, so nothing here can open it.
   original: Text,
+  // For each process. A loop that never ends may also fill the memory before it's stopped.
+  max_memory: Int,
 }
 
 // What python/break_it_runner.py writes.
@@ -75,7 +78,7 @@ fn Python.arguments(self, folder: Str, request: Request) -> List<Text> {
 
 // Nothing that the process starts outlives this call.
 fn Python.run_process(self, arguments: [Text], limit: Duration) -> exec.StopResult {
-  options = exec.Start { group: :tree(0s) }
+  options = exec.Start { group: :tree(0s), limits: [memory_limit(@max_memory)] }
   child = match exec.start(exec.any_program(@interpreter, arguments), options) {
     :started(started) => started
     :not_runnable => fail Trouble.broken("can't run {@interpreter}: it isn't a program")
@@ -89,6 +92,16 @@ fn Python.run_process(self, arguments: [Text], limit: Duration) -> exec.StopResu
   // The whole command's deadline also ends that wait, and mustn't be taken for an endless loop.
   if tasks.is_canceled() { fail Trouble.interrupted }
   ending
+}
+
+// A lower limit that this program was started with still applies, since it can't be raised.
+fn memory_limit(wanted: Int) -> exec.ResourceLimit {
+  bytes = match Process.resource_limit(:heap) {
+    :ok(inherited, _) => min(wanted, inherited)
+    :failed(cause) => fail Trouble.broken("can't read the limit on memory: {cause}")
+  }
+
+  exec.ResourceLimit { resource: :heap, soft: bytes, hard: bytes }
 }
 
 fn read_if_written(top: io.Folder, name: Str) -> List<u8> {

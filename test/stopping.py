@@ -36,6 +36,11 @@ class Stopping(Case):
         self.assertIn("1 caught (1 by a run that had to be stopped)", self.report(exit_code=0))
         self.assert_nothing_is_running()
 
+    def test_a_run_that_fills_the_memory_is_stopped(self):
+        self.write("app.py", "ready = True")
+        self.write("test_app.py", "import app\ndef test_grows(): app.ready or bytearray(600 << 20)")
+        self.assertIn("1 change: 1 caught, ", self.report("--memory=500", exit_code=0))
+
     def test_a_test_that_always_hangs_is_set_aside(self):
         self.write_test_that_hangs("True")
         report = self.report("--test-time=4s", exit_code=2)
