@@ -25,6 +25,7 @@ data Options {
   memory: Megabytes = 4096,   // how many megabytes a test's process may use
   only: List<Text>,           // change only the files or folders that match
   tests: List<Text>,          // the files that hold tests, if they aren't test_*.py or *_test.py
+  pytest: Bool,               // run the tests with pytest, and not with unittest
   python: cli.Setting?,       // the interpreter, such as a virtual environment's (default: python3)
 }
 
@@ -77,9 +78,15 @@ fn investigate(options: Options) -> Results {
   }
 
   jobs = options.jobs else cores.count()
-  interpreter = options.python?.setting() else "python3"
-  original = io.real_path(root)
-  with Suite = Python { interpreter, project: client, original, max_memory: options.memory << 20 } {
+  runner = Python {
+    interpreter: options.python?.setting() else "python3",
+    uses_pytest: options.pytest,
+    project: client,
+    original: io.real_path(root),
+    max_memory: options.memory << 20,
+  }
+
+  with Suite = runner {
     tasks.limit_waits(options.time, () => {
       surveyed = survey.run(files, changes, jobs, options.test_time)
       ledger = trials.run(changes, surveyed.ledger, jobs)

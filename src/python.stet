@@ -15,6 +15,7 @@ const helpers = embed "python/"
 
 pub data Python {
   interpreter: Setting,
+  uses_pytest: Bool,
   project: Project,
   // The project's real path. It's text and not a Path, so nothing here can open it.
   original: Text,
@@ -67,6 +68,7 @@ fn Python.arguments(self, folder: Str, request: Request) -> List<Text> {
     "--answer={folder}/answer",
   ]
 
+  if @uses_pytest { arguments.push("--pytest") }
   arguments.append(match request {
     :list(file) => ["--file={file}"]
     :trace(test) => ["--file={test.file}", "--test={test.name}", "--trace={folder}/trace"]

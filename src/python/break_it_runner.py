@@ -5,6 +5,7 @@ exit code wouldn't do, since changed code may call exit(0) before any test has r
 """
 import argparse
 import importlib
+import importlib.util
 import inspect
 import json
 import os
@@ -136,10 +137,59 @@ def with_unittest(path, name):
     return result.answer
 
 
+class PytestPlugin:
+    """Narrows a pytest session to the named test, and keeps its answer."""
+
+    def __init__(self, name):
+        self.name = name
+        self.answer = skipped()
+
+    @staticmethod
+    def name_of(item):
+        return item.nodeid.partition("::")[2]
+
+    def pytest_collection_modifyitems(self, items):
+        if self.name is not None:
+            items[:] = [item for item in items if self.name_of(item) == self.name]
+
+    def pytest_collection_finish(self, session):
+        if self.name is None and self.answer == skipped():
+            self.answer = passed(map(self.name_of, session.items))
+
+    def pytest_collectreport(self, report):
+        if report.failed:
+            self.answer = failed(report.longreprtext.strip().split("\n")[-1])
+
+    def pytest_runtest_logreport(self, report):
+        self.pytest_collectreport(report)
+        if report.when == "call" and report.passed and self.answer == skipped():
+            self.answer = passed()
+
+
+def with_pytest(path, name):
+    import pytest
+
+    arguments = [os.path.abspath(path), "--tb=short"]
+    if name is None:
+        arguments.append("--collect-only")
+    # The project's settings may ask for coverage, which takes over the trace, or for workers.
+    for module, option in (("pytest_cov", "--no-cov"), ("xdist", "-n0")):
+        if importlib.util.find_spec(module):
+            arguments.append(option)
+
+    plugin = PytestPlugin(name)
+    code = int(pytest.main(arguments, plugins=[plugin]))
+    found_no_tests = 5
+    if code in (0, found_no_tests) or plugin.answer["status"] == "failed":
+        return plugin.answer
+    return failed(f"pytest exited with code {code}")
+
+
 def main():
     parser = argparse.ArgumentParser()
     for option in ("copy", "original", "scratch", "answer", "file", "test", "trace"):
         parser.add_argument("--" + option)
+    parser.add_argument("--pytest", action="store_true")
     options = parser.parse_args()
     del sys.argv[1:]
 
@@ -155,7 +205,7 @@ def main():
 
     save, encode = open, json.dumps  # A test may leave these replaced by mocks.
     try:
-        answer = with_unittest(options.file, options.test)
+        answer = (with_pytest if options.pytest else with_unittest)(options.file, options.test)
     except unittest.SkipTest:
         answer = skipped()
     except BaseException as error:
