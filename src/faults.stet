@@ -87,6 +87,8 @@ fn in_tokens(words: [Word]) -> List<Fault> {
     before = words.get(at - 1)?.text else ""
     after = words.get(at + 1)?.text else ""
     match word.text {
+      // A key in a pattern might become the same as another, which Python refuses.
+      _ if words[0].text == "case" and word.depth > 0 and after == ":" => {}
       "for" => unfinished_fors.push(word.depth)
       "in" if unfinished_fors.last() == word.depth => _ = unfinished_fors.pop()
       "in" if before != "not" => found.push(replacing(word, word, "not in"))

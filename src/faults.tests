@@ -44,6 +44,7 @@ test "what only looks like an operator is left alone" {
     "from a import *",
     "from a import (b)",
     "case *a, b:",
+    `case {0: a, 1: b}:`,
     "except* Error:",
     "x = 'a < b'  # c + d",
     "x = 1.5, 0x10, 9223372036854775807",
