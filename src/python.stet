@@ -88,8 +88,12 @@ fn Python.run_process(self, arguments: [Text], limit: Duration) -> exec.StopResu
     :failed(cause) => fail Trouble.broken("can't run {@interpreter}: {cause}")
   }
 
-  ending = tasks.limit_waits(limit, () => exec.wait_for_end(child))
-  if ending is :timed_out { _ = exec.stop(child, :kill, 0s) }
+  var ending = tasks.limit_waits(limit, () => exec.wait_for_end(child))
+
+  // It may have exited in time, while this program was busy with another run's files.
+  if ending is :timed_out and exec.stop(child, :kill, 0s) is :exited(code) {
+    ending = :exited(code)
+  }
 
   // The whole command's deadline also ends that wait, and mustn't be taken for an endless loop.
   if tasks.is_canceled() { fail Trouble.interrupted }
