@@ -6,3 +6,4 @@ limits src/main.stet
   may edit $TMPDIR, /tmp
   may run $--python *, python3 *
   only src/python may use programs, exec.any_program
+  only src/python, src/copies may use files except files.read
