@@ -59,7 +59,7 @@ fn read_file(top: io.Folder, path: Str) -> File {
 // Returns none unless the link leads to a place inside the project.
 fn link_target(root: Path, path: Str) -> Text? {
   file_details.resolve_inside_text(root, path, :follow) catch io.Error {
-    reason: :denied | :invalid | :missing,
+    reason: :denied | :invalid | :missing | :not_folder,
     ..,
   } {
     return none

@@ -33,9 +33,10 @@ test "a link is kept only if it stays inside the project" {
   file_details.make_symlink("a.csv", "client/data/near")
   file_details.make_symlink("../outside", "client/far")
   file_details.make_symlink("circle", "client/circle")
+  file_details.make_symlink("data/a.csv/b", "client/through_a_file")
   project = read("client")
   expect project.links == [Link { path: "data/near", target: "data/a.csv" }]
-  expect project.left_out == ["circle", "far"]
+  expect project.left_out == ["circle", "far", "through_a_file"]
 }
 
 test "a missing project is a failure" {
