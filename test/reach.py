@@ -46,6 +46,11 @@ class Reach(Case):
             """)
         self.assert_caught()
 
+    def test_in_a_coroutine(self):
+        self.write("app.py", ANSWER)
+        self.write("test_app.py", "import app\nasync def test_later(): assert app.answer() == 42")
+        self.assert_caught()
+
     def test_after_the_trace_is_turned_off(self):
         self.write("app.py", ANSWER)
         self.write("test_app.py", """

@@ -4,6 +4,7 @@ python.stet starts this with the client's interpreter, and reads the answer from
 exit code wouldn't do, since changed code may call exit(0) before any test has run.
 """
 import argparse
+import functools
 import importlib
 import importlib.util
 import inspect
@@ -85,7 +86,15 @@ def plain_tests(module):
                         yield f"{name}.{method}", lambda cls=value, m=method: getattr(cls(), m)()
 
 
-def load_tests(path):
+def call_test(function):
+    result = function()
+    if inspect.iscoroutine(result):
+        import asyncio  # It's slow to load, and few tests need it.
+
+        asyncio.run(result)
+
+
+def tests_in(path):
     module = import_test_file(path)
     tests = {}
     for test in flatten(unittest.defaultTestLoader.loadTestsFromModule(module)):
@@ -96,7 +105,7 @@ def load_tests(path):
             name += "'"
         tests[name] = test
     for name, function in plain_tests(module):
-        tests[name] = unittest.FunctionTestCase(function)
+        tests[name] = unittest.FunctionTestCase(functools.partial(call_test, function))
     return tests
 
 
@@ -126,7 +135,7 @@ class Result(unittest.TestResult):
 
 
 def with_unittest(path, name):
-    tests = load_tests(path)
+    tests = tests_in(path)
     if name is None:
         return passed(tests)
     if name not in tests:
