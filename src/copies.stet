@@ -1,10 +1,36 @@
 // Writes a copy of the project for one run of one test. No copy is used twice, so nothing that a
 // test leaves behind can reach another trial.
+import file_changes
 import file_details
 import io
 import tasks
 import ./changes { Change }
 import ./project { File, Link, Project }
+
+// The only place where this program may write. It isn't all of the temporary folder, since the
+// client's project and its interpreter may be there too.
+pub fn home() -> Path { "{io.temp_folder()}/break-it" }
+
+// Lends `work` a folder of this command's own, inside `home`, which other commands may be using.
+pub fn with_work_folder<T: Owned, E>(work: fn(Path) -> T fails E | io.Error) -> T {
+  io.make_private_folders(home(), durable: false)
+  result = with_folder_in(home(), work) catch e {
+    remove_home_if_unused()
+    fail e
+  }
+
+  remove_home_if_unused()
+  result
+}
+
+fn remove_home_if_unused() {
+  _ = as_cleanup(() => io.remove_folder_if_empty(home(), durable: false))
+}
+
+// The new folder is removed afterward, even if the task is canceled.
+pub fn with_folder_in<T: Owned, E>(parent: Path, work: fn(Path) -> T fails E | io.Error) -> T {
+  file_changes.with_temp_folder_in(parent, (name, _) => work("{parent}/{name}"))
+}
 
 // Fills an empty folder with the project, and with the change if there is one.
 pub fn fill(top: io.Folder, project: Project, change: Change?) {

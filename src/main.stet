@@ -7,6 +7,7 @@ import glob
 import io
 import sockets
 import tasks
+import ./copies
 import ./messages
 import ./project
 import ./python { Python }
@@ -59,7 +60,7 @@ fn read_patterns(texts: [Text]) -> List<glob.Pattern> {
 fn investigate(options: Options) -> Results {
   selection = Selection { only: read_patterns(options.only), tests: read_patterns(options.tests) }
   root = options.project.path()
-  if io.is_within(io.temp_folder(), root) {
+  if io.is_within(copies.home(), root) {
     fail Refusal {
       message: "the copies would be inside the project, so set TMPDIR to another folder",
     }
@@ -78,21 +79,24 @@ fn investigate(options: Options) -> Results {
   }
 
   jobs = options.jobs else cores.count()
-  runner = Python {
-    interpreter: options.python?.setting() else "python3",
-    uses_pytest: options.pytest,
-    project: client,
-    original: io.real_path(root),
-    max_memory: options.memory << 20,
-  }
+  copies.with_work_folder(work_folder => {
+    runner = Python {
+      interpreter: options.python?.setting() else "python3",
+      uses_pytest: options.pytest,
+      work_folder,
+      project: client,
+      original: io.real_path(root),
+      max_memory: options.memory << 20,
+    }
 
-  with Suite = runner {
-    tasks.limit_waits(options.time, () => {
-      surveyed = survey.run(files, changes, jobs, options.test_time)
-      ledger = trials.run(changes, surveyed.ledger, jobs)
-      Results { project: client, changes, ledger, unloaded: surveyed.unloaded }
-    })
-  }
+    with Suite = runner {
+      tasks.limit_waits(options.time, () => {
+        surveyed = survey.run(files, changes, jobs, options.test_time)
+        ledger = trials.run(changes, surveyed.ledger, jobs)
+        Results { project: client, changes, ledger, unloaded: surveyed.unloaded }
+      })
+    }
+  })
 }
 
 fn run(options: Options) -> u8 {

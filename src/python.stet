@@ -16,6 +16,7 @@ const helpers = embed "python/"
 pub data Python {
   interpreter: Setting,
   uses_pytest: Bool,
+  work_folder: Path,
   project: Project,
   // The project's real path. It's text and not a Path, so nothing here can open it.
   original: Text,
@@ -29,7 +30,9 @@ type Status = passed | failed | skipped
 
 pub Python is Suite {
   fn ask(self, request: Request, limit: Duration) -> Suite.ask {
-    :replied(io.with_temp_folder(folder => @ask_in(folder, request, limit))) catch e {
+    :replied(
+      copies.with_folder_in(@work_folder, folder => @ask_in(folder, request, limit))
+    ) catch e {
       :failed(match e {
         Trouble(trouble) => trouble
         io.Error(cause) => if tasks.is_canceled() { :interrupted } else { :broken("{cause}") }

@@ -2,6 +2,7 @@
 """Runs can't affect the original or each other. The harness checks the original after each test."""
 import sys
 import unittest
+import venv
 
 sys.dont_write_bytecode = True
 from harness import Case
@@ -75,6 +76,22 @@ class Isolation(Case):
         report = self.report("--jobs=1", exit_code=1)
         self.assertIn("test_wears_out: AssertionError: worn out", report)
         self.assertIn("0 caught, 2 unnoticed", report)
+
+    def test_two_commands_at_once(self):
+        self.write("app.py", "x = 1\ny = 2\n")
+        self.write("test_app.py", "import app\ndef test_x(): assert app.x == 1")
+        first, second = self.start(), self.start()
+        first_report, _ = first.communicate()
+        self.assertIn("1 caught, 1 unnoticed", first_report)
+        self.assertEqual(self.finish(second, 1), first_report)
+
+    def test_the_interpreter_may_be_in_the_project_and_in_the_temporary_folder(self):
+        self.write("app.py", "x = 1")
+        self.write("test_app.py", "import app, sys\ndef test_x(): assert 'venv' in sys.prefix")
+        venv.create(self.project / "venv", symlinks=True)
+        python = self.project / "venv/bin/python"
+        report = self.report(f"--python={python}", exit_code=1, TMPDIR=str(self.outside))
+        self.assertIn("1 test: 1 reliable.\n1 change: 0 caught, 1 unnoticed.", report)
 
     def test_exiting_with_0_is_not_passing(self):
         self.write("app.py", "import os\nready = True\nready or os._exit(os.EX_OK)")
