@@ -4,7 +4,6 @@ python.stet starts this with the client's interpreter, and reads the answer from
 exit code wouldn't do, since changed code may call exit(0) before any test has run.
 """
 import argparse
-import functools
 import importlib
 import importlib.util
 import inspect
@@ -105,7 +104,7 @@ def tests_in(path):
             name += "'"
         tests[name] = test
     for name, function in plain_tests(module):
-        tests[name] = unittest.FunctionTestCase(functools.partial(call_test, function))
+        tests[name] = unittest.FunctionTestCase(lambda test=function: call_test(test))
     return tests
 
 
