@@ -32,11 +32,15 @@ fn Progress.pick(self, change: Size) -> Pick? {
 }
 
 fn Progress.record(edit self, change: Size, test: Size, outcome: Outcome) {
+  claim @ledger.outcomes.get((change, test)) == outcome
+
   @history.learn(test, @changes[change], outcome.is_alarm())
   @ledger.record(change, test, outcome)
 }
 
 fn Progress.record_unchanged(edit self, test: Size, outcome: Outcome) {
+  claim if outcome is not :passed { @ledger.tests[test].unchanged is not :passed }
+
   @ledger.record_unchanged(test, outcome)
 }
 
