@@ -1,0 +1,35 @@
+#!/usr/bin/env python3
+"""A project with far more changes than there's time for still gets a whole report, on time."""
+import re
+import sys
+import time
+import unittest
+
+sys.dont_write_bytecode = True
+from harness import Case
+
+FILES, FUNCTIONS, CHANGES_IN_A_FUNCTION = 1000, 25, 4
+
+
+class Large(Case):
+    def test_a_hundred_thousand_changes(self):
+        code = "".join(f"def f{n}(a):\n    return a < {n}\n" for n in range(FUNCTIONS))
+        for number in range(FILES):
+            self.write(f"app/m{number}.py", code)
+        self.write("test_app.py", f"""
+            import importlib
+            def test_calls():
+                for number in range(0, {FILES}, 10):
+                    assert importlib.import_module(f"app.m{{number}}").f9(0)
+            """)
+
+        started = time.monotonic()
+        report = self.report("--time=6s", exit_code=1)
+        self.assertLess(time.monotonic() - started, 30)
+        total = FILES * FUNCTIONS * CHANGES_IN_A_FUNCTION
+        caught = int(re.search(rf"{total:,} changes: (\d+) caught", report)[1])
+        self.assertEqual(report.count("«"), total - caught)
+        self.assertIn("Never tried: time ran out", report)
+
+
+unittest.main()
