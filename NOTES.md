@@ -17,3 +17,26 @@
 5. Only tests that reach the changed line are run against a change.
 6. The command stops when its time is up, whatever the tests do, and leaves nothing running.
 7. No change goes missing: each one that wasn't caught is in the report, once.
+
+## Other rules
+
+- A test reaches a change if it runs any line of that statement, even while it imports the file. So
+  a constant or a default argument is reached by every test that imports its module.
+- If something turns a test's trace off, the test counts as reaching all of every module it loaded.
+- Each test runs alone, so one that depends on an earlier test is set aside.
+- A test that's skipped, or is expected to fail, is set aside. If it's only skipped or missing once
+  a change is made, it has neither passed nor caught it, and the change may be listed as undecided.
+- A change with only some of its tests run when time is up is listed as unfinished. A run that the
+  deadline interrupts counts for nothing, so if it was the first, the change was never tried.
+- No change is tried until every test has been run on the unchanged code.
+- A test that exits or crashes before it gives a result has failed, even with exit code 0.
+- A `test*.py` that mentions `TestCase` holds tests too. Test files are never changed. Nor, unless
+  `--only` names them, are `setup.py`, `conftest.py` and folders called `test` or `tests`.
+- `if __name__ == …` isn't changed, nor is anything inside a string.
+- Copies leave out version control, caches, `node_modules` and virtual environments. With a message,
+  they leave out pipes, sockets, and links that don't lead to something in the project.
+- Imports look in the copy's top folder and its `src`, and in the copy's version of any folder of the
+  project that's on Python's path. A test that still runs the original code is set aside.
+- `--time` starts once the project has been read. After a signal, the command reports and then ends
+  by that signal.
+- The folder `break-it` is private, so two users who run the command at once need different TMPDIRs.

@@ -1,3 +1,86 @@
 # Break It on Purpose
 
-Plants small faults in copies of a Python project, and shows where its tests notice nothing.
+`break-it` plants small faults in copies of a Python project, runs the likeliest tests against
+each, and shows where the test suite notices nothing. It needs Linux and Python 3.8 or later.
+
+    stet release -o out/break-it
+    out/break-it example --time 2m
+
+```
+Unnoticed: every reliable test that reaches the line passed
+  shop.py: shipping (2 of 5 caught)
+      5  if cents «>= → >» 5000:
+      5  if cents >= «5000 → 5001»:
+      7  return «499 → 500»
+
+Never tried: no reliable test reaches the line
+  shop.py: refund (0 of 3 caught)
+     19  «return cents if is_damaged else cents // 2 → return None»
+     19  return cents if is_damaged else cents «// → *» 2
+     19  return cents if is_damaged else cents // «2 → 3»
+
+Set aside: these tests didn't pass on the unchanged code
+  tests/test_shop.py: ShopTest.test_refund: AssertionError: 500 != 400
+
+4 tests: 3 reliable.
+16 changes: 10 caught (1 by a run that had to be stopped), 3 unnoticed, 3 reached by no reliable test.
+```
+
+It exits with 0 if every change was caught, 1 if some weren't, and 2 if it couldn't do its work.
+Ctrl-C stops it early, with a report.
+
+| Option | What it sets | Default |
+|-|-|-|
+| `-t`, `--time` | When to stop running tests, and report | `10m` |
+| `-j`, `--jobs` | How many tests run at once. Use 1 if they share a port or a database | one for each core |
+| `--only GLOB` | The files or folders to change. It can be repeated | all code but the tests |
+| `--tests GLOB` | The files that hold tests. It can be repeated | `test_*.py`, `*_test.py`, `tests.py` |
+| `--python PROGRAM` | The interpreter, such as `client/.venv/bin/python` | `python3` |
+| `--pytest` | Runs the tests with pytest | unittest, and plain `test_` functions |
+| `--test-time` | How long a test may take on the unchanged code | `1m` |
+| `--memory` | How many megabytes a test's process may use | `4096` |
+
+## How it works
+
+1. Each test runs twice on the unchanged code, which shows the lines that it reaches and how long it
+   takes. A test that doesn't pass both times is set aside.
+2. Changes are tried several at once, with the time shared evenly among functions. A change reverses
+   a comparison or moves its boundary, swaps an operator, adds 1 to an integer, flips a Boolean or a
+   condition, swaps `break` and `continue`, returns `None`, or drops a call or a `raise`.
+3. The tests that reach a change run one by one until one fails. Quick tests go first, and those
+   that have caught faults in the same statement, function or file.
+4. A run is stopped after 3 s plus five times the test's usual time, and counts as a failure.
+5. After a failure, the test runs on the unchanged code again. If it doesn't pass there, it's set
+   aside, and every change that it had caught is tried again without it.
+
+Every run gets a new process and a new copy of the project. Copying 2,700 files (47 MB) took about
+0.15 s, on one core, so point the command at no more than the tests need.
+
+## What's proved, and what isn't
+
+**Proved**
+- A change is called unnoticed exactly when it has reliable tests that reach it, and each has a
+  recorded pass against it.
+- Credit only goes to a test with a recorded failure or stopped run against that change, and none on
+  the unchanged code. Before such a result is recorded, the test is run on the unchanged code again.
+  A test that has been set aside is never trusted again.
+- The test that's picked for a change is reliable, reaches it, and has no result for it yet.
+- Each file that's put in a copy has the bytes that were read, apart from the run's one change, and
+  no file that was read is left out.
+
+**Checked by the compiler, and as it runs:** the command itself can only write in `break-it` in the
+temporary folder, and it refuses a project that contains that folder.
+
+**Only tested:** finding the changes and the tests, seeing which lines a test reaches and whether it
+passed, writing a copy's files to disk, the order of the runs, stopping on time, and the report.
+It has been tried with Python 3.8 to 3.13. `--pytest` has only met a stand-in for pytest.
+
+## What it can't see
+
+- It isn't a sandbox. Tests run changed code with your rights, so keep them away from real data.
+  Python code that writes to the original by its full path is stopped, but a shell command, a C
+  extension or a Python that's started with an empty environment isn't.
+- Lines that run in such a Python, or from source text that a test has copied elsewhere, aren't
+  seen as reached.
+- A test that fails rarely can pass every run on the unchanged code, and keep its credit.
+- Some changes make no difference to what the code does, so no test could catch them.
