@@ -32,6 +32,8 @@
 - A test that exits or crashes before it gives a result has failed, even with exit code 0.
 - A `test*.py` that mentions `TestCase` holds tests too. Test files are never changed. Nor, unless
   `--only` names them, are `setup.py`, `conftest.py` and folders called `test` or `tests`.
+- A `test…` function or a `Test…` class that a test file imports is one of its tests, as it is for
+  pytest, unless its `__test__` is false.
 - `if __name__ == …` isn't changed, nor is anything inside a string.
 - Copies leave out version control, caches, `node_modules` and virtual environments. With a message,
   they leave out pipes, sockets, and links that don't lead to something in the project.

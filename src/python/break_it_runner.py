@@ -4,6 +4,7 @@ python.stet starts this with the client's interpreter, and reads the answer from
 exit code wouldn't do, since changed code may call exit(0) before any test has run.
 """
 import argparse
+import functools
 import importlib
 import importlib.util
 import inspect
@@ -71,18 +72,31 @@ def flatten(suite):
             yield test
 
 
+def is_function(value):
+    """Looks through a partial or a decorator, but doesn't accept just anything that's callable."""
+    return callable(value) and (
+        isinstance(value, functools.partial) or inspect.isroutine(inspect.unwrap(value))
+    )
+
+
 def plain_tests(module):
-    """Yields the test functions, and the test methods of classes that aren't TestCases."""
+    """Yields the test functions, and the test methods of classes that aren't TestCases.
+
+    As with pytest, it doesn't matter where one was defined.
+    """
     for name, value in list(vars(module).items()):
-        if getattr(value, "__module__", None) != module.__name__:
-            continue
-        if inspect.isfunction(value) and name.startswith("test"):
+        if inspect.isclass(value):
+            if name.startswith("Test") and not issubclass(value, unittest.TestCase):
+                for method in test_methods(value):
+                    yield f"{name}.{method}", lambda cls=value, m=method: getattr(cls(), m)()
+        elif name.startswith("test") and is_function(value) and getattr(value, "__test__", True):
             yield name, value
-        elif inspect.isclass(value) and name.startswith("Test"):
-            if not issubclass(value, unittest.TestCase):
-                for method in dir(value):
-                    if method.startswith("test"):
-                        yield f"{name}.{method}", lambda cls=value, m=method: getattr(cls(), m)()
+
+
+def test_methods(cls):
+    if not getattr(cls, "__test__", True):
+        return []
+    return [name for name in dir(cls) if name.startswith("test") and callable(getattr(cls, name))]
 
 
 def call_test(function):
