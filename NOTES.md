@@ -26,6 +26,8 @@
 - Each test runs alone, so one that depends on an earlier test is set aside.
 - A test that's skipped, or is expected to fail, is set aside. If it's only skipped or missing once
   a change is made, it has neither passed nor caught it, and the change may be listed as undecided.
+- So is one whose body never runs, because it has a `yield` or nothing awaits it. With `--pytest`,
+  that's left to pytest.
 - A change with only some of its tests run when time is up is listed as unfinished. A run that the
   deadline interrupts counts for nothing, so if it was the first, the change was never tried.
 - No change is tried until every test has been run on the unchanged code.

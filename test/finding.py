@@ -28,7 +28,10 @@ class Finding(Case):
                 test_data = 42
                 def test_value(self): assert app.answer() == self.test_data
             """)
-        self.write("tests/test_app.py", "from base import TestShared\nfrom unittest import *")
+        self.write("tests/test_app.py", """
+            from base import TestShared
+            from unittest import TestLoader
+            """)
         self.assert_one_test_catches_it()
 
     def test_a_function_behind_an_imported_decorator(self):
@@ -58,6 +61,49 @@ class Finding(Case):
             class TestServer:
                 __test__ = False
                 def test_connection(self): pass
+            """)
+        self.assert_one_test_catches_it()
+
+    def test_a_test_whose_body_never_runs_is_set_aside(self):
+        self.write("app.py", "x = 1")
+        self.write("test_app.py", """
+            import app, unittest, unittest.mock
+            def test_yields():
+                yield
+                assert False
+            async def test_yields_later(): yield
+            @unittest.mock.patch("os.getcwd")
+            def test_patched(_): yield
+            class TestPlain:
+                def test_yields(self): yield
+            class Case(unittest.TestCase):
+                def test_yields(self): yield
+                async def test_not_awaited(self): assert False
+            class AsyncCase(unittest.IsolatedAsyncioTestCase):
+                def test_yields(self): yield
+                async def test_yields_later(self): yield
+            """)
+        report = self.report(exit_code=2)
+        self.assertEqual(report.count("it has a yield, so its body never runs"), 7, report)
+        self.assertIn("Case.test_not_awaited: NeverRan: nothing awaits it", report)
+        self.assertIn("8 tests: 0 reliable.\n1 change: 0 caught, 0 unnoticed", report)
+
+    def test_a_generator_that_a_decorator_runs(self):
+        self.write("test_app.py", """
+            import app, functools
+            def driven(test): return functools.wraps(test)(lambda: list(test()))
+            @driven
+            def test_value():
+                yield
+                assert app.answer() == 42
+            """)
+        self.assert_one_test_catches_it()
+
+    def test_a_coroutine_that_its_class_awaits(self):
+        self.write("test_app.py", """
+            import app, unittest
+            class Later(unittest.IsolatedAsyncioTestCase):
+                async def test_value(self): self.assertEqual(app.answer(), 42)
             """)
         self.assert_one_test_catches_it()
 

@@ -105,6 +105,40 @@ def call_test(function):
         import asyncio  # It's slow to load, and few tests need it.
 
         asyncio.run(result)
+    refuse_if_never_run(result)
+
+
+class NeverRan(Exception):
+    pass
+
+
+def refuse_if_never_run(result):
+    """Judges a test by its result, since a decorator may hide a generator, or run it."""
+    if inspect.isgenerator(result) or inspect.isasyncgen(result):
+        raise NeverRan("it has a yield, so its body never runs")
+    if inspect.iscoroutine(result) and inspect.getcoroutinestate(result) == inspect.CORO_CREATED:
+        raise NeverRan("nothing awaits it, so its body never runs")
+
+
+def require_body_to_run(test):
+    """unittest passes a test that only returns a generator or a coroutine, and drops that."""
+    call = test._callTestMethod
+    has_own_caller = type(test)._callTestMethod is not unittest.TestCase._callTestMethod
+
+    def call_and_check(method):
+        if has_own_caller and inspect.iscoroutinefunction(method):
+            return call(method)  # It might not await a wrapper.
+        result = None
+
+        def keep_result():
+            nonlocal result
+            result = method()
+            return result
+
+        call(keep_result)
+        refuse_if_never_run(result)
+
+    test._callTestMethod = call_and_check
 
 
 def tests_in(path):
@@ -154,6 +188,8 @@ def with_unittest(path, name):
     if name not in tests:
         return skipped()  # The change renamed or removed it, which no one running the suite sees.
 
+    if hasattr(tests[name], "_callTestMethod"):
+        require_body_to_run(tests[name])
     result = Result()
     unittest.TestSuite([tests[name]]).run(result)  # A suite also runs setUpClass and setUpModule.
     return result.answer
