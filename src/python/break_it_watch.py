@@ -5,29 +5,36 @@ import sys
 import threading
 
 # These are bound now, since a test may replace them with mocks.
-from os import close, fsdecode, fsencode, open as open_descriptor, write
-from os.path import exists, realpath
+from os import close, fsdecode, fsencode, listdir, open as open_descriptor, write
+from os.path import exists, isdir, join, realpath, split
 
 WRITE_FLAGS = os.O_WRONLY | os.O_RDWR | os.O_CREAT | os.O_TRUNC
+DESCRIPTORS = "/proc/self/fd"
 
-# Python's audit events that change a file, each with the arguments that name one.
+# Python's audit events that change a file. For each file that one names, there's the position of
+# its path among the arguments, and that of the dir_fd from which the path starts.
 WRITING_EVENTS = {
-    "open": [0],
-    "os.chmod": [0],
-    "os.chown": [0],
-    "os.link": [0, 1],
-    "os.mkdir": [0],
-    "os.remove": [0],
-    "os.removexattr": [0],
-    "os.rename": [0, 1],
-    "os.rmdir": [0],
-    "os.setxattr": [0],
-    "os.symlink": [1],
-    "os.truncate": [0],
-    "os.utime": [0],
-    "shutil.rmtree": [0],
-    "sqlite3.connect": [0],
+    "open": [(0, None)],
+    "os.chmod": [(0, 2)],
+    "os.chown": [(0, 3)],
+    "os.link": [(0, 2), (1, 3)],
+    "os.mkdir": [(0, 2)],
+    "os.remove": [(0, 1)],
+    "os.removexattr": [(0, None)],
+    "os.rename": [(0, 2), (1, 3)],
+    "os.rmdir": [(0, 1)],
+    "os.setxattr": [(0, None)],
+    "os.symlink": [(1, 2)],
+    "os.truncate": [(0, None)],
+    "os.utime": [(0, 3)],
+    "shutil.rmtree": [(0, None)],
+    "socket.bind": [(1, None)],
+    "sqlite3.connect": [(0, None)],
+    "break_it.make_node": [(0, 1)],
 }
+
+# Given a link, these change the link and never what it leads to.
+EVENTS_ON_LINKS = {"os.remove", "os.rename"}
 
 
 def start():
@@ -53,6 +60,60 @@ def twin_in_copy(path, original, copy):
     return None
 
 
+def opens_to_write(mode, flags):
+    """Files that are opened in C have only a mode, and those of os.open have only flags."""
+    return bool(flags & WRITE_FLAGS or set(mode or "") & set("wax+"))
+
+
+def written_paths(event, arguments):
+    """Yields a path for each file that the event may change."""
+    if event == "open" and not opens_to_write(arguments[1], arguments[2]):
+        return
+    for path_at, folder_at in WRITING_EVENTS[event]:
+        path = arguments[path_at]
+        if isinstance(path, int):
+            path = f"{DESCRIPTORS}/{path}"
+        if not isinstance(path, (str, bytes, os.PathLike)) or "\0" in fsdecode(path):
+            continue  # A socket's address needn't be a file.
+        path = fsdecode(path)
+
+        if event == "sqlite3.connect" and path.startswith("file:"):
+            from urllib.parse import unquote, urlsplit  # It's slow to load, and seldom needed.
+
+            path = unquote(urlsplit(path).path)
+        if folder_at is not None and arguments[folder_at] not in (None, -1):
+            path = join(f"{DESCRIPTORS}/{arguments[folder_at]}", path)
+        yield path
+
+        # The event for os.open leaves out its dir_fd, which may be any folder that's open.
+        if event == "open" and arguments[1] is None and not path.startswith("/"):
+            folders = (f"{DESCRIPTORS}/{number}" for number in listdir(DESCRIPTORS))
+            yield from (join(folder, path) for folder in folders if isdir(folder))
+
+
+def would_change(original, event, path):
+    folder, name = split(path)
+    entry = realpath(path) if name in ("", ".", "..") else join(realpath(folder), name)
+    if is_within(original, entry) or (event == "os.rename" and is_within(entry, original)):
+        return True
+    return event not in EVENTS_ON_LINKS and is_within(original, realpath(path))
+
+
+def is_within(folder, real_path):
+    return (real_path + "/").startswith(folder.rstrip("/") + "/")
+
+
+def with_audit_event(make_node):
+    """Python raises no event of its own for os.mkfifo or os.mknod."""
+
+    def audited(path, *arguments, dir_fd=None, **named):
+        sys.audit("break_it.make_node", path, dir_fd)
+        return make_node(path, *arguments, dir_fd=dir_fd, **named)
+
+    os.supports_dir_fd.add(audited)
+    return audited
+
+
 def guard_original(original, copy):
     """Stops a test that knows the original's full path from changing it, or from running it.
 
@@ -64,12 +125,13 @@ def guard_original(original, copy):
             file = getattr(arguments[0], "co_filename", "")
             if file.startswith("/") and twin_in_copy(file, original, copy):
                 raise PermissionError(f"it runs the original {file}, and not the copy")
-        elif event in WRITING_EVENTS and (event != "open" or arguments[2] & WRITE_FLAGS):
-            for path in (arguments[at] for at in WRITING_EVENTS[event]):
-                if not isinstance(path, int) and path_below(original, fsdecode(path)) is not None:
-                    raise PermissionError(f"it would change the original {fsdecode(path)}")
+        elif event in WRITING_EVENTS:
+            for path in written_paths(event, arguments):
+                if would_change(original, event, path):
+                    raise PermissionError(f"it would change the original {realpath(path)}")
 
     sys.addaudithook(check)
+    os.mkfifo, os.mknod = with_audit_event(os.mkfifo), with_audit_event(os.mknod)
 
 
 def trace_lines(copy, log):
