@@ -61,6 +61,50 @@ class Reach(Case):
             """)
         self.assert_caught()
 
+    def test_while_the_trace_is_off_for_a_time(self):
+        self.write("app.py", ANSWER)
+        self.write("test_app.py", """
+            import app, sys
+            def test_untraced():
+                tracer = sys.gettrace()
+                sys.settrace(None)
+                assert app.answer() == 42
+                sys.settrace(tracer)
+            """)
+        self.assert_caught()
+
+    def test_in_a_thread_that_turns_its_trace_off(self):
+        self.write("app.py", ANSWER)
+        self.write("test_app.py", """
+            import app, concurrent.futures, sys
+            def untraced():
+                sys.settrace(None)
+                return app.answer()
+            def test_pool():
+                assert concurrent.futures.ThreadPoolExecutor().submit(untraced).result() == 42
+            """)
+        self.assert_caught()
+
+    def test_in_a_thread_that_starts_with_no_trace(self):
+        self.write("app.py", ANSWER)
+        self.write("test_app.py", """
+            import app, concurrent.futures, threading
+            def test_pool():
+                threading.settrace(None)
+                assert concurrent.futures.ThreadPoolExecutor().submit(app.answer).result() == 42
+            """)
+        self.assert_caught()
+
+    def test_a_thread_or_a_doctest_does_not_make_a_test_reach_everything(self):
+        self.write("app.py", ANSWER)
+        self.write("test_app.py", """
+            import app, concurrent.futures, doctest
+            def test_pool(): concurrent.futures.ThreadPoolExecutor().submit(int).result()
+            def test_doc(): doctest.run_docstring_examples(">>> 1\\n1", {})
+            """)
+        report = self.report(exit_code=1)
+        self.assertIn("2 reliable.\n1 change: 0 caught, 0 unnoticed, 1 reached by no", report)
+
     def test_a_constant_in_a_long_statement_at_import(self):
         self.write("app.py", "SIZES = (\n    'small',\n    7,\n)\n")
         self.write("test_app.py", "from app import SIZES\ndef test_sizes(): assert 7 in SIZES")

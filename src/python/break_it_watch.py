@@ -165,10 +165,21 @@ def trace_lines(copy, log):
             tracers[name] = tracer_for(path) if path else None
         return tracers[name]
 
+    was_replaced = False
+
+    def noting_replacement(settrace):
+        # The trace may be back by the time that the process ends, or be off in only one thread.
+        def replace(tracer):
+            nonlocal was_replaced
+            was_replaced = was_replaced or tracer is not on_call
+            settrace(tracer)
+
+        return replace
+
     def make_up_for_lost_trace():
         # A debugger, a coverage tool or a RecursionError turns the trace off. The test may then
         # have run any line of any module that it loaded.
-        if sys.gettrace() is on_call:
+        if sys.gettrace() is on_call and not was_replaced:
             return
         for module in list(sys.modules.values()):
             file = getattr(module, "__file__", None)
@@ -178,5 +189,6 @@ def trace_lines(copy, log):
                     record(path, range(1, len(source.read().splitlines()) + 1))
 
     atexit.register(make_up_for_lost_trace)
-    threading.settrace(on_call)
-    sys.settrace(on_call)
+    for module in threading, sys:
+        module.settrace = noting_replacement(module.settrace)
+        module.settrace(on_call)
