@@ -7,6 +7,9 @@
   hangs, provided that the same test ends in time on the unchanged code.
 - **What about a line that no reliable test reaches?** Read strictly, its changes are unnoticed,
   since "every" test has passed. But nothing was run, so they're listed apart, as never tried.
+- **What if a test fails only some of the time with a change, and never without it?** That may be
+  a real catch or a rare fluke, and no number of runs can tell. The test stays reliable and gets no
+  credit, and unless another test catches the change, it's listed as undecided.
 
 ## Rules that must always hold
 

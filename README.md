@@ -52,6 +52,10 @@ Ctrl-C stops it early, with a report.
 4. A run is stopped after 3 s plus five times the test's usual time, and counts as a failure.
 5. After a failure, the test runs on the unchanged code again. If it doesn't pass there, it's set
    aside, and every change that it had caught is tried again without it.
+6. The failure then has to be repeated twice. If it isn't, the test has neither caught the change
+   nor passed. The first time that happens to a test, it gets up to 50 more runs on the unchanged
+   code, for about a minute, to see if it's flaky. The repeats of a stopped run are stopped sooner,
+   after 0.5 s plus twice the time of step 5.
 
 Every run gets a new process and a new copy of the project. Copying 2,700 files (47 MB) took about
 0.15 s, on one core, so point the command at no more than the tests need.

@@ -12,6 +12,10 @@ pub data FakeTest {
   loops_on: List<Size> = [],
   // It fails every run after this many, whatever the code.
   good_runs: Int = Int.max_value(),
+  // It fails in these runs, counted from 0, whatever the code.
+  flukes: List<Int> = [],
+  // With a change on one of these lines, it fails only in its first run.
+  wavers_on: List<Size> = [],
   takes: Duration = 1s,
 }
 
@@ -36,12 +40,17 @@ pub FakeSuite is Suite {
     }
 
     test = copy (@tests.first_where(each => each.name == name) else panic("no such test"))
-    outcome: Outcome = if @runs.count(run => run.test == name) >= test.good_runs {
+    earlier = @runs.filter(run => run.test == name)
+    outcome: Outcome = if earlier.size >= test.good_runs or test.flukes.has(earlier.size) {
       :failed("flaky")
     } else if test.takes > limit or (change is some(line) and test.loops_on.has(line)) {
       :timed_out
     } else if change is some(line) and test.catches.has(line) {
       :failed("caught")
+    } else if change is some(line)
+        and test.wavers_on.has(line)
+        and earlier.all(run => run.change != line) {
+      :failed("caught by luck")
     } else {
       :passed
     }

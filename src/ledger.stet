@@ -4,7 +4,12 @@
 // Changes and tests are named by their positions in their lists.
 import ./changes { Change, Line }
 
-pub type Outcome = passed | failed(reason: Text) | timed_out | skipped
+pub type Outcome =
+  | passed
+  | failed(reason: Text)
+  | timed_out
+  | skipped
+  | wavered  // It raised an alarm, but not every time that it was run on the same code.
 
 pub fn Outcome.is_alarm(self) -> Bool { self is :failed(_) | :timed_out }
 
@@ -21,7 +26,7 @@ pub data Test {
 pub type Verdict =
   | caught(test: Size)
   | unnoticed
-  | dodged      // No test caught it, but one skipped itself, so not all of them passed.
+  | dodged      // No test caught it, but one skipped itself or wavered, so not all of them passed.
   | unfinished  // Some of its tests have been run, and others haven't.
   | untried
   | unreached

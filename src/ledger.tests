@@ -34,9 +34,9 @@ test "a test that later fails on the unchanged code loses its credit for good" {
   expect ledger.verdict(1) == :unreached
 }
 
-test "a test that skips itself has neither passed nor caught the change" {
+test "a test that skips itself or wavers has neither passed nor caught the change" {
   var ledger = Ledger.new([test_reaching([0])], true)
-  ledger.record(0, 0, :skipped)
+  ledger.record(0, 0, each(Outcome.skipped, :wavered))
   expect ledger.verdict(0) == :dodged
 }
 

@@ -14,7 +14,7 @@ pub data Results {
 
 table Section | heading: Str                                       | label: Str {
   unnoticed   | "Unnoticed: every reliable test that reaches the line passed" | "unnoticed"
-  dodged      | "Undecided: no test failed, but one was skipped"   | "undecided"
+  dodged      | "Undecided: a test was skipped, or failed only some of the time" | "undecided"
   unfinished  | "Unfinished: time ran out with tests still to run" | "unfinished"
   untried     | "Never tried: time ran out"                        | "never tried for lack of time"
   unreached   | "Never tried: no reliable test reaches the line"   | "reached by no reliable test"
@@ -128,6 +128,7 @@ fn describe(outcome: Outcome) -> Text {
     :failed(reason) => reason
     :timed_out => "it took too long"
     :skipped => "it's skipped, or expected to fail"
+    :wavered => "it failed only some of the time"
   }
 }
 

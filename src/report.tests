@@ -35,7 +35,7 @@ test "each kind of verdict has its section, in which changes are listed by funct
           2  a = a «< → <=» 1
           2  a = a < «1 → 2»
 
-    Undecided: no test failed, but one was skipped
+    Undecided: a test was skipped, or failed only some of the time
       shop.py: f (1 of 4 caught)
           3  «g(a, b) → pass»
 

@@ -5,15 +5,30 @@ import ./changes { Change }
 import ./ledger { Ledger, Outcome, TestName }
 import ./messages
 import ./ranking { History }
-import ./suite { Trouble }
+import ./suite { Reply, Trouble }
+
+// How many more times an alarm has to be raised before it counts.
+const repeats = 2
 
 // The next test to run in a trial.
 data Pick { test: Size, name: TestName, limit: Duration }
 
 // What the trials share.
-shared port Board = Progress { open_changes, pick, record, record_unchanged, snapshot }
+shared port Board = Progress {
+  open_changes,
+  pick,
+  record,
+  record_unchanged,
+  take_rechecks,
+  snapshot,
+}
 
-type Progress { changes: List<Change>, ledger: Ledger, history: History = History.new() }
+type Progress {
+  changes: List<Change>,
+  ledger: Ledger,
+  history: History = History.new(),
+  rechecked: Set<Size> = Set(),
+}
 
 fn Progress.open_changes(self) -> List<Size> { ranking.open_changes(@changes, @ledger) }
 
@@ -42,6 +57,14 @@ fn Progress.record_unchanged(edit self, test: Size, outcome: Outcome) {
   claim if outcome is not :passed { @ledger.tests[test].unchanged is not :passed }
 
   @ledger.record_unchanged(test, outcome)
+}
+
+// Returns how many more times to run a test that has wavered on the unchanged code. Fifty runs
+// show up nearly any test that fails one time in ten, but a slow one only gets about a minute.
+fn Progress.take_rechecks(edit self, test: Size) -> Int {
+  if @rechecked.has(test) { return 0 }
+  @rechecked.add(test)
+  1m.ms().ceil_div(@ledger.tests[test].took.ms() + 1).clamp(1, 50)
 }
 
 fn Progress.snapshot(self) -> Ledger { @ledger }
@@ -75,27 +98,72 @@ fn try_change(index: Size, change: Change) {
 }
 
 fn try_test(pick: Pick, index: Size, change: Change) {
-  // What's recorded is what this test did with this change.
+  // What's recorded is what this test did with this change, every time that it was run with it.
   claim before Board.record(recorded, test, outcome) {
     recorded == index and test == pick.test and any suite.ask(request, _) returned reply {
-      request == :run(pick.name, change) and reply.outcome == outcome
+      request == :run(pick.name, change)
+        and if outcome is :wavered {
+          not reply.outcome.is_alarm()
+        } else {
+          reply.outcome == outcome
+        }
     }
   }
 
-  // An alarm may have nothing to do with the change. So before it's recorded, the test is run on
-  // the unchanged code again, and that result is recorded first.
-  claim before Board.record(_, test, outcome) {
-    if outcome is :failed(_) | :timed_out {
-      last suite.ask(request, _) returned control
-        and request == :run(pick.name, none)
-        and Board.record_unchanged(test, control.outcome) called
+  // An alarm may have nothing to do with the change. So before it's recorded, the test has passed
+  // on the unchanged code again, and has failed in each of three runs with the change.
+  claim before Board.record(_, _, outcome) {
+    if outcome.is_alarm() {
+      (any run_unchanged(checked) returned control {
+        checked == pick and control.outcome is :passed
+      })
+        and suite.ask(:run(pick.name, change)).calls.size == 3
+        and every suite.ask(request, _) returned reply {
+          request != :run(pick.name, change) or reply.outcome.is_alarm()
+        }
     }
   }
 
   outcome = suite.ask(:run(pick.name, change), pick.limit).outcome
   if outcome.is_alarm() {
-    Board.record_unchanged(pick.test, suite.ask(:run(pick.name, none), pick.limit).outcome)
+    control = run_unchanged(pick)
+    if control.outcome is not :passed { return }
+
+    // Endless runs are slow, and a repeat only has to show that the first one wasn't a fluke.
+    limit = if outcome is :timed_out {
+      min(500ms + control.took * 2, pick.limit)
+    } else {
+      pick.limit
+    }
+
+    for _ in 0..repeats {
+      if suite.ask(:run(pick.name, change), limit).outcome.is_alarm() { continue }
+      Board.record(index, pick.test, :wavered)
+      recheck(pick)
+      return
+    }
   }
 
   Board.record(index, pick.test, outcome)
+}
+
+// A test that wavers may be flaky, or the change may have made the code so. Only a failure on the
+// unchanged code sets it aside, since the changes that a good test catches mustn't go unnoticed.
+fn recheck(pick: Pick) {
+  for _ in 0..Board.take_rechecks(pick.test) {
+    if run_unchanged(pick).outcome is not :passed { return }
+  }
+}
+
+// Sets the test aside unless it passes.
+fn run_unchanged(pick: Pick) -> Reply {
+  claim if succeeds {
+    (any suite.ask(request, _) returned reply {
+      request == :run(pick.name, none) and reply.outcome == result.outcome
+    }) and Board.record_unchanged(pick.test, result.outcome) called
+  }
+
+  reply = suite.ask(:run(pick.name, none), pick.limit)
+  Board.record_unchanged(pick.test, reply.outcome)
+  reply
 }

@@ -1,9 +1,10 @@
+import random
 import sim
 import tasks
 import ./changes { Change }
 import ./fake_suite { FakeSuite, FakeTest, change_at }
 import ./ledger { Ledger, Verdict }
-import ./suite { Suite, Trouble }
+import ./suite { Reply, Suite, Trouble }
 import ./survey
 
 with Suite = FakeSuite { tests: [] }
@@ -30,7 +31,9 @@ test "a run that loops forever is stopped, and catches the change" {
   Suite.tests = [FakeTest { name: "a", reaches: [0], loops_on: [0] }]
   started = Clock.monotonic()
   expect verdicts(1) == [:caught(0)]
-  expect Clock.monotonic() - started < 12s
+
+  // There are three runs of 1s on the unchanged code, one that's stopped at 8s, and two at 2.5s.
+  expect Clock.monotonic() - started < 17s
 }
 
 test "the changes that a flaky test caught are tried again without it" {
@@ -41,6 +44,57 @@ test "the changes that a flaky test caught are tried again without it" {
   expect verdicts(3) == [:unnoticed, :caught(1), :unreached]
 }
 
+test "a test that fails now and then is found out, and loses even the credit that it earned" {
+  Suite.tests = [FakeTest { name: "a", reaches: [0, 1], catches: [0], flukes: [6, each(20, 58)] }]
+  expect verdicts(2) == [:unreached, :unreached]
+}
+
+test "two flukes don't catch a change" {
+  // Runs 0 and 1 are the survey's. Runs 2 and 4 have the change, and 3 and 5 don't.
+  (second, verdict) = each((3, Verdict.unreached), (4, Verdict.dodged), (5, Verdict.unreached))
+  Suite.tests = [FakeTest { name: "a", reaches: [0], flukes: [2, second] }]
+  expect verdicts(1) == [verdict]
+}
+
+test "a test that hangs once doesn't catch the change" {
+  Suite.tests = [FakeTest { name: "a", reaches: [0] }]
+  changes = changes_on_lines(1)
+  ledger = surveyed(changes)
+  Suite.ask.answer_next(:replied(Reply { outcome: :timed_out, took: 8s }))
+  expect run(changes, ledger, 1).verdict(0) == :dodged
+}
+
+test "a test that checks nothing and fails one time in ten all but never gets credit" {
+  set_time_limit(120s)
+  var rng = random.new(1), credited = 0
+  lines = List.filled_by(20, line => Size(line))
+  for _ in 0..300 {
+    flukes = List.filled_by(200, run => run).filter(_ => rng.below(10) == 0)
+    Suite.tests = [FakeTest { name: "a", reaches: lines, flukes }]
+    Suite.runs = []
+    if verdicts(20, 4).any(verdict => verdict is :caught(_)) { credited += 1 }
+  }
+
+  expect credited <= 3
+}
+
+test "a good test that wavers on a change keeps its credit, and is only rechecked once" {
+  Suite.tests = [
+    FakeTest { name: "a", reaches: [0, 1, 2], catches: [0], wavers_on: [1, 2], takes: 1ms },
+    FakeTest { name: "b", reaches: [2], catches: [2] },
+  ]
+  expect verdicts(3) == [:caught(0), :dodged, :caught(1)]
+
+  // There are two runs in the survey, and one after each alarm.
+  expect Suite.runs.count(run => run.test == "a" and run.change is none) == 2 + 3 + 50
+}
+
+test "a slow test is rechecked for about a minute" {
+  Suite.tests = [FakeTest { name: "a", reaches: [0], wavers_on: [0], takes: 25s }]
+  expect verdicts(1) == [:dodged]
+  expect Suite.runs.count(run => run.change is none) == 2 + 1 + 3
+}
+
 test "once a test has caught a change, it's run first on those nearby" {
   lines: List<Size> = [0, 1, 2, 3, 4]
   for number in 0..9 {
@@ -49,8 +103,8 @@ test "once a test has caught a change, it's run first on those nearby" {
 
   Suite.tests.push(FakeTest { name: "strong", reaches: lines, catches: lines, takes: 2s })
   expect verdicts(5).all(verdict => verdict == :caught(9))
-  expect Suite.runs.count(run => run.change == 0) == 10
-  expect Suite.runs.count(run => run.change is some(1..=4)) == 4
+  expect Suite.runs.count(run => run.change == 0) == 9 + 3
+  expect Suite.runs.count(run => run.change is some(1..=4)) == 4 * 3
 }
 
 test "trials run at the same time, up to the number of jobs" {
@@ -63,12 +117,13 @@ test "trials run at the same time, up to the number of jobs" {
   expect Clock.monotonic() - started == 2s
 }
 
-test "an alarm doesn't count if the work is interrupted before its control run ends" {
+test "an alarm doesn't count if the work is interrupted before it has been confirmed" {
   sim.set_max_delay(0ms)
   Suite.tests = [FakeTest { name: "a", reaches: [0], catches: [0] }]
   changes = changes_on_lines(1)
   ledger = surveyed(changes)
-  expect tasks.limit_waits(1500ms, () => run(changes, ledger, 1)).verdict(0) == :untried
+  time = each(1500ms, 2500ms, 3500ms)
+  expect tasks.limit_waits(time, () => run(changes, ledger, 1)).verdict(0) == :untried
 }
 
 test "a test that can't be started stops the trials, and catches nothing" {
@@ -79,17 +134,19 @@ test "a test that can't be started stops the trials, and catches nothing" {
   expect run(changes, ledger, 2) fails Trouble.broken("the disk is full")
 }
 
-type Response = misses_line | passes | fails_on_it | loops
-data Behavior { responses: [Response; 4], good_runs: u8?, tenths: u8 }
+type Response = misses_line | passes | fails_on_it | loops | wavers
+data Behavior { responses: [Response; 4], good_runs: u8?, flukes: List<u8>, tenths: u8 }
 type Behaviors = List<Behavior> where it.size <= 5
 
 fn fake_test(name: Text, behavior: Behavior) -> FakeTest {
   var test = FakeTest { name, reaches: [], takes: 100ms * Int(behavior.tenths) }
   if behavior.good_runs is some(count) { test.good_runs = Int(count) % 10 }
+  test.flukes = behavior.flukes.map(run => Int(run) % 20)
   for line, response in behavior.responses {
     if response != :misses_line { test.reaches.push(line) }
     if response == :fails_on_it { test.catches.push(line) }
     if response == :loops { test.loops_on.push(line) }
+    if response == :wavers { test.wavers_on.push(line) }
   }
 
   test
@@ -109,9 +166,13 @@ fn expect_fair(line: Size, verdict: Verdict) {
 
   if verdict is :caught(test) {
     name = Suite.tests[test].name
-    expect judges.has(name) and runs.any(run => run.test == name and run.outcome != :passed)
+    own = runs.filter(run => run.test == name)
+    expect judges.has(name) and own.size == 3 and own.all(run => run.outcome != :passed)
   } else if judges.is_empty() {
     expect verdict == :unreached
+  } else if runs.any(run => judges.has(run.test) and run.outcome != :passed) {
+    expect verdict == :dodged
+    expect judges.all(name => runs.any(run => run.test == name and run.outcome == :passed))
   } else {
     expect verdict == :unnoticed
     expect judges.all(name => runs.any(run => run.test == name and run.outcome == :passed))

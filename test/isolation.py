@@ -77,6 +77,20 @@ class Isolation(Case):
         self.assertIn("test_wears_out: AssertionError: worn out", report)
         self.assertIn("0 caught, 2 unnoticed", report)
 
+    def test_a_test_that_fails_now_and_then_gets_no_credit(self):
+        counter = self.outside / "counter"
+        self.write("app.py", "".join(f"x = {number}\n" for number in range(20)))
+        self.write("test_app.py", f"""
+            import app
+            def test_flaky():
+                with open("{counter}", "a") as file:
+                    file.write(".")
+                    assert file.tell() % 10, "bad luck"
+            """)
+        report = self.report("--jobs=1", exit_code=2)
+        self.assertIn("test_flaky: AssertionError: bad luck", report)
+        self.assertIn("0 caught, 0 unnoticed", report)
+
     def test_two_commands_at_once(self):
         self.write("app.py", "x = 1\ny = 2\n")
         self.write("test_app.py", "import app\ndef test_x(): assert app.x == 1")
