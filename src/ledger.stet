@@ -162,6 +162,16 @@ pub fn Ledger.pending(self, change: Size) -> List<Size> {
     test < @tests.size and counts(@tests[test], change) and not @outcomes.has((change, test))
   }
 
+  // None is left out, unless the change has been caught.
+  claim @verdict(change) is :caught(_) or every test in 0..@tests.size {
+    if counts(@tests[test], change) and not @outcomes.has((change, test)) { result.has(test) }
+  }
+
+  // So there's something to run for as long as the change would be blamed on a lack of time.
+  claim if @has_every_test {
+    result.is_empty() == (@verdict(change) is not :unfinished | :untried)
+  }
+
   if @verdict(change) is :caught(_) { return [] }
   @judges(change).filter(test => not @outcomes.has((change, test)))
 }

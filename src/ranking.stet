@@ -60,8 +60,14 @@ fn first_guess(test: Test, change: Change) -> F64 {
 // Returns the changes that still have tests to run, in an order that shares the time evenly among
 // functions. So if time runs out, little has been spent on any one of them.
 pub fn open_changes(changes: [Change], ledger: Ledger) -> List<Size> {
+  claim every index in 0..changes.size { result.has(index) == not ledger.pending(index).is_empty() }
+
   var spent = Map<(Size, Text), Duration>(), queue = List<(Duration, Size)>()
   for index, change in changes {
+    invariant every done in 0..changes.size {
+      queue.any(entry => entry.1 == done) == (done < index and not ledger.pending(done).is_empty())
+    }
+
     pending = ledger.pending(index)
     if pending.is_empty() { continue }
     edit total = spent.get_or_insert((change.file, change.function), 0s)

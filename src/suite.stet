@@ -24,6 +24,16 @@ pub port Suite {
 }
 
 pub fn ask(request: Request, limit: Duration) -> Reply {
+  // The request and the reply are passed on as they are.
+  claim before Suite.ask(asked, allowed) { asked == request and allowed == limit }
+  claim if succeeds {
+    any Suite.ask returned :replied(reply) { identical(reply, result) }
+  }
+
+  claim if fails Trouble.interrupted {
+    Suite.ask returned :failed(:interrupted) | :timed_out | :canceled
+  }
+
   match Suite.ask(request, limit) {
     :replied(reply) => reply
     :failed(trouble) => fail trouble

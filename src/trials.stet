@@ -14,14 +14,7 @@ const repeats = 2
 data Pick { test: Size, name: TestName, limit: Duration }
 
 // What the trials share.
-shared port Board = Progress {
-  open_changes,
-  pick,
-  record,
-  record_unchanged,
-  take_rechecks,
-  snapshot,
-}
+shared port Board = Progress { pick, record, record_unchanged, take_rechecks, snapshot }
 
 type Progress {
   changes: List<Change>,
@@ -29,8 +22,6 @@ type Progress {
   history: History = History.new(),
   rechecked: Set<Size> = Set(),
 }
-
-fn Progress.open_changes(self) -> List<Size> { ranking.open_changes(@changes, @ledger) }
 
 fn Progress.pick(self, change: Size) -> Pick? {
   // Only a reliable test that reaches the change is run against it, and only once.
@@ -41,6 +32,9 @@ fn Progress.pick(self, change: Size) -> Pick? {
       and @ledger.tests[test].reaches.has(change)
       and not @ledger.outcomes.has((change, test))
   }
+
+  // A trial doesn't end while there's a test to run.
+  claim (result is none) == @ledger.pending(change).is_empty()
 
   test = try @history.likeliest(@ledger.pending(change), @ledger.tests, @changes[change])
   Pick { test, name: @ledger.tests[test].name, limit: time_limit(@ledger.tests[test].took) }
@@ -75,17 +69,26 @@ fn time_limit(usual: Duration) -> Duration { 3s + usual * 5 }
 
 // Returns the ledger when every trial has ended, or as it stands if the work is interrupted.
 pub fn run(changes: [Change], take ledger: Ledger, jobs: Int) -> Ledger {
+  // No change is left unfinished or untried unless a run was interrupted, here or in the survey.
+  claim if succeeds and result.has_every_test and not suite.ask failed :interrupted {
+    every change in 0..changes.size { result.verdict(change) is not :unfinished | :untried }
+  }
+
   with Board = Progress { changes, ledger } {
-    try_all(changes, jobs) catch Trouble.interrupted {}
-    Board.snapshot()
+    try_all(changes, jobs) catch Trouble.interrupted { Board.snapshot() }
   }
 }
 
-fn try_all(changes: [Change], jobs: Int) {
+fn try_all(changes: [Change], jobs: Int) -> Ledger {
+  claim if succeeds {
+    every change in 0..changes.size { result.pending(change).is_empty() }
+  }
+
   // A test that turns out to be unreliable reopens the changes that it had caught.
   loop {
-    open = Board.open_changes()
-    if open.is_empty() { return }
+    ledger = Board.snapshot()
+    open = ranking.open_changes(changes, ledger)
+    if open.is_empty() { return ledger }
     tasks.each_index(open.size, max_tasks: jobs, at => {
       messages.show_progress("trying change", at, open.size)
       try_change(open[at], changes[open[at]])

@@ -2,7 +2,7 @@ import random
 import sim
 import tasks
 import ./changes { Change }
-import ./fake_suite { FakeSuite, FakeTest, change_at }
+import ./fake_suite { FakeSuite, FakeTest, Run, change_at }
 import ./ledger { Ledger, Verdict }
 import ./suite { Reply, Suite, Trouble }
 import ./survey
@@ -152,16 +152,27 @@ fn fake_test(name: Text, behavior: Behavior) -> FakeTest {
   test
 }
 
+// A run that the deadline interrupts counts for nothing.
+fn finished_runs() -> List<Run> {
+  Suite.ask.calls.filter_map(call => {
+    some(:replied(reply)) = call.result else return none
+    match call.args.request {
+      :list(_) => none
+      :trace(test) => Run { test: test.name, change: none, outcome: reply.outcome }
+      :run(test, change) => Run { test: test.name, change: change?.line, outcome: reply.outcome }
+    }
+  })
+}
+
 // Judges a verdict by the spec's words, from the runs that the suite saw.
 fn expect_fair(line: Size, verdict: Verdict) {
+  finished = finished_runs()
   reliable = Suite.tests.filter(test => {
-    not Suite.runs.any(
-      run => run.test == test.name and run.change is none and run.outcome != :passed
-    )
+    not finished.any(run => run.test == test.name and run.change is none and run.outcome != :passed)
   })
 
   judges = reliable.filter(test => test.reaches.has(line)).map(test => test.name)
-  runs = Suite.runs.filter(run => run.change == line)
+  runs = finished.filter(run => run.change == line)
   expect runs.all(run => Suite.tests.any(test => test.name == run.test and test.reaches.has(line)))
 
   if verdict is :caught(test) {
@@ -177,6 +188,27 @@ fn expect_fair(line: Size, verdict: Verdict) {
     expect verdict == :unnoticed
     expect judges.all(name => runs.any(run => run.test == name and run.outcome == :passed))
   }
+}
+
+test "whenever time runs out, the verdicts that were reached follow the spec" (
+  behaviors: Behaviors,
+  jobs: u8,
+  seconds: u8,
+) {
+  Suite.tests = List.filled_by(behaviors.size, at => fake_test("test {at}", behaviors[at]))
+  simulate(only: [], () => {
+    started = Clock.monotonic()
+    time = 1s * Int(seconds)
+    found = tasks.limit_waits(time, () => verdicts(4, 1 + Int(jobs) % 4))
+    expect Clock.monotonic() - started <= time + 1s
+    for line, verdict in found {
+      if verdict is :unfinished | :untried {
+        expect Clock.monotonic() - started >= time
+      } else {
+        expect_fair(line, verdict)
+      }
+    }
+  })
 }
 
 test "whatever the tests do, and in whatever order, the verdicts follow the spec" (
