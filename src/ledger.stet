@@ -39,12 +39,17 @@ pub type Ledger {
   pub readonly outcomes: Map<(Size, Size), Outcome> = Map(),
 }
   // No test is forgotten, and one that has failed on the unchanged code is never trusted again.
-  claim every method {
-    @tests.size == (old @tests).size and every test in 0..@tests.size {
-      identical(@tests[test].reaches, (old @tests)[test].reaches)
-        and (@tests[test].unchanged is not :passed or (old @tests)[test].unchanged is :passed)
+  claim every method { @follows_from(old self) }
+
+pub spec fn Ledger.follows_from(self, earlier: Ledger) -> Bool {
+  @has_every_test == earlier.has_every_test
+    and @tests.size == earlier.tests.size
+    and every test in 0..@tests.size {
+      @tests[test].name == earlier.tests[test].name
+        and identical(@tests[test].reaches, earlier.tests[test].reaches)
+        and (@tests[test].unchanged is not :passed or earlier.tests[test].unchanged is :passed)
     }
-  }
+}
 
 pub fn Ledger.new(take tests: List<Test>, has_every_test: Bool) -> Ledger {
   Ledger { tests, has_every_test }

@@ -22,6 +22,8 @@ type Progress {
   history: History = History.new(),
   rechecked: Set<Size> = Set(),
 }
+  // The trials keep to what the survey found.
+  claim every method { @ledger.follows_from(old @ledger) }
 
 fn Progress.pick(self, change: Size) -> Pick? {
   // Only a reliable test that reaches the change is run against it, and only once.
@@ -42,6 +44,11 @@ fn Progress.pick(self, change: Size) -> Pick? {
 
 fn Progress.record(edit self, change: Size, test: Size, outcome: Outcome) {
   claim @ledger.outcomes.get((change, test)) == outcome
+  claim every other: (Size, Size) {
+    other == (change, test) or @ledger.outcomes.get(other) == (old @ledger).outcomes.get(other)
+  }
+
+  claim identical(@ledger.tests, (old @ledger).tests)
 
   @history.learn(test, @changes[change], outcome.is_alarm())
   @ledger.record(change, test, outcome)
@@ -49,6 +56,14 @@ fn Progress.record(edit self, change: Size, test: Size, outcome: Outcome) {
 
 fn Progress.record_unchanged(edit self, test: Size, outcome: Outcome) {
   claim if outcome is not :passed { @ledger.tests[test].unchanged is not :passed }
+
+  // No other test is set aside, and nor is one that passed.
+  claim every other in 0..(old @ledger).tests.size {
+    (other == test and outcome is not :passed)
+      or @ledger.tests[other].unchanged == (old @ledger).tests[other].unchanged
+  }
+
+  claim identical(@ledger.outcomes, (old @ledger).outcomes)
 
   @ledger.record_unchanged(test, outcome)
 }
@@ -61,7 +76,11 @@ fn Progress.take_rechecks(edit self, test: Size) -> Int {
   1m.ms().ceil_div(@ledger.tests[test].took.ms() + 1).clamp(1, 50)
 }
 
-fn Progress.snapshot(self) -> Ledger { @ledger }
+fn Progress.snapshot(self) -> Ledger {
+  claim identical(result, @ledger)
+
+  @ledger
+}
 
 // A run that takes longer than this is taken to loop forever. It's generous, since a test that's
 // stopped too soon would get credit that it hasn't earned.
@@ -84,6 +103,16 @@ fn try_all(changes: [Change], jobs: Int) -> Ledger {
     every change in 0..changes.size { result.pending(change).is_empty() }
   }
 
+  // Each trial plants the change whose index it records, and runs a test that was picked for it.
+  claim before try_test(pick, index, change) {
+    changes.get(index) == change and Board.pick(index) returned some(pick)
+  }
+
+  // Nothing else runs a test or records a result.
+  claim never uses suite.Suite except [try_test]
+  claim never uses Board.record except [try_test]
+  claim never uses Board.record_unchanged except [run_unchanged]
+
   // A test that turns out to be unreliable reopens the changes that it had caught.
   loop {
     ledger = Board.snapshot()
@@ -101,28 +130,45 @@ fn try_change(index: Size, change: Change) {
 }
 
 fn try_test(pick: Pick, index: Size, change: Change) {
-  // What's recorded is what this test did with this change, every time that it was run with it.
+  // Only the test that was picked is run, and with no other change.
+  claim before suite.ask(request, _) {
+    request == :run(pick.name, change) or request == :run(pick.name, none)
+  }
+
+  // What's recorded is what this test did with this change.
   claim before Board.record(recorded, test, outcome) {
     recorded == index and test == pick.test and any suite.ask(request, _) returned reply {
       request == :run(pick.name, change)
         and if outcome is :wavered {
-          not reply.outcome.is_alarm()
+          reply.outcome is not :failed(_) | :timed_out
         } else {
           reply.outcome == outcome
         }
     }
   }
 
+  // A test hasn't passed if it ever did anything else with this change.
+  claim before Board.record(_, _, outcome) {
+    if outcome is :passed {
+      every suite.ask(_, _) returned reply { reply.outcome is :passed }
+    }
+  }
+
+  // No run is wasted: there's a result, unless the test has been set aside.
+  claim if succeeds {
+    Board.record called or any run_unchanged(_) returned control { control.outcome is not :passed }
+  }
+
   // An alarm may have nothing to do with the change. So before it's recorded, the test has passed
   // on the unchanged code again, and has failed in each of three runs with the change.
   claim before Board.record(_, _, outcome) {
-    if outcome.is_alarm() {
+    if outcome is :failed(_) | :timed_out {
       (any run_unchanged(checked) returned control {
         checked == pick and control.outcome is :passed
       })
         and suite.ask(:run(pick.name, change)).calls.size == 3
         and every suite.ask(request, _) returned reply {
-          request != :run(pick.name, change) or reply.outcome.is_alarm()
+          request != :run(pick.name, change) or reply.outcome is :failed(_) | :timed_out
         }
     }
   }
@@ -160,6 +206,12 @@ fn recheck(pick: Pick) {
 
 // Sets the test aside unless it passes.
 fn run_unchanged(pick: Pick) -> Reply {
+  claim before Board.record_unchanged(test, outcome) {
+    test == pick.test and any suite.ask(request, _) returned reply {
+      request == :run(pick.name, none) and reply.outcome == outcome
+    }
+  }
+
   claim if succeeds {
     (any suite.ask(request, _) returned reply {
       request == :run(pick.name, none) and reply.outcome == result.outcome
