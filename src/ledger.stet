@@ -55,11 +55,16 @@ pub fn Ledger.new(take tests: List<Test>, has_every_test: Bool) -> Ledger {
   Ledger { tests, has_every_test }
 }
 
+// Whether any of these lines is in the change's statement.
+pub spec fn is_reached(change: Change, lines: Set<Line>) -> Bool {
+  any line in lines {
+    line.file == change.file and change.first_line <= line.number <= change.last_line
+  }
+}
+
 // Returns the changes that a test reaches, given the lines that it ran.
 pub fn changes_reached(changes: [Change], lines: Set<Line>) -> Set<Size> {
-  claim every index in 0..changes.size {
-    result.has(index) == runs_statement(lines, changes[index])
-  }
+  claim every index in 0..changes.size { result.has(index) == is_reached(changes[index], lines) }
 
   var reached = Set<Size>()
   for index, change in changes {
@@ -70,6 +75,7 @@ pub fn changes_reached(changes: [Change], lines: Set<Line>) -> Set<Size> {
 }
 
 fn runs_statement(lines: Set<Line>, change: Change) -> Bool {
+  claim result == is_reached(change, lines)
   claim if change.first_line <= change.line <= change.last_line
       and lines.has(Line { file: change.file, number: change.line }) {
     result

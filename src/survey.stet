@@ -12,14 +12,54 @@ pub data Survey { ledger: Ledger, unloaded: List<UnloadedFile> }
 
 // If it's interrupted, it returns what it has learned so far.
 pub fn run(files: [Text], changes: [Change], jobs: Int, limit: Duration) -> Survey {
+  // The ledger says that it has every test only if each file was listed, and each name is in it.
+  claim if succeeds and result.ledger.has_every_test {
+    every file in files {
+      any suite.ask(request, _) returned listing {
+        request == :list(file) and every name in listing.names {
+          any test in result.ledger.tests { test.name.file == file and test.name.name == name }
+        }
+      }
+    }
+  }
+
+  claim if succeeds and not result.ledger.has_every_test { suite.ask failed :interrupted }
+
+  // Each test is in the ledger as it was measured, against these changes.
+  claim if succeeds {
+    every test in result.ledger.tests {
+      any measure(_, against, _) returned measured {
+        against == changes and identical(measured, test)
+      }
+    }
+  }
+
+  claim if succeeds { result.ledger.outcomes.is_empty() }
+
   listings = tasks.map(files, max_tasks: jobs, file => {
     unless_interrupted(() => suite.ask(:list(file), limit))
   })
 
+  prove every index in 0..files.size {
+    if listings[index] is some(listing) {
+      any suite.ask(request, _) returned reply {
+        request == :list(files[index]) and reply.names == listing.names
+      }
+    } else {
+      suite.ask failed :interrupted
+    }
+  }
+
   var names = List<TestName>(), unloaded = List<UnloadedFile>()
   for index, file in files {
+    invariant every done in 0..index {
+      if listings[done] is some(listing) {
+        every name in listing.names { names.has(TestName { file: files[done], name }) }
+      }
+    }
+
     reply = listings[index] else continue
-    for name in reply.names { names.push(TestName { file, name }) }
+    names.append(reply.names.map(name => TestName { file, name }))
     if reply.outcome is not :passed {
       unloaded.push(UnloadedFile { path: file, outcome: reply.outcome })
     }
@@ -30,12 +70,33 @@ pub fn run(files: [Text], changes: [Change], jobs: Int, limit: Duration) -> Surv
     unless_interrupted(() => measure(names[at], changes, limit))
   })
 
+  prove every at in 0..names.size {
+    if tests[at] is some(test) { test.name == names[at] } else { suite.ask failed :interrupted }
+  }
+
   has_every_test = not listings.has(none) and not tests.has(none)
   Survey { ledger: Ledger.new(tests.filter_map(test => test), has_every_test), unloaded }
 }
 
 // The second run finds tests that only pass sometimes, and gives a time that tracing hasn't slowed.
 fn measure(name: TestName, changes: [Change], limit: Duration) -> Test {
+  claim if succeeds { result.name == name }
+
+  // A reliable test has been run twice, and reaches just the changes that its own trace shows.
+  claim if succeeds and result.unchanged is :passed {
+    suite.ask(:run(name, none)) returned _ and any suite.ask(request, _) returned traced {
+      request == :trace(name) and every index in 0..changes.size {
+        result.reaches.has(index) == ledger.is_reached(changes[index], traced.lines)
+      }
+    }
+  }
+
+  // No test is set aside for nothing.
+  claim if succeeds and result.unchanged is not :passed {
+    any suite.ask(_, _) returned reply { reply.outcome == result.unchanged }
+  }
+
+  claim before suite.ask(request, _) { request == :trace(name) or request == :run(name, none) }
   claim if succeeds and result.unchanged is :passed {
     every suite.ask(_, _) returned reply { reply.outcome is :passed }
   }
