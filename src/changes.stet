@@ -23,6 +23,8 @@ data Scope { name: Text, indent: Size }
 
 // Returns the changes in the order of the source.
 pub fn in_file(file: Size, source: [u8]) -> List<Change> {
+  claim every change in result { change.file == file }
+
   starts = tokens.line_starts(source)
   var found = List<Change>(), scopes = List<Scope>()
   for statement in tokens.statements(source) {

@@ -70,6 +70,10 @@ spec fn is_copy(bytes: [u8], original: [u8], index: Size, change: Change?) -> Bo
 }
 
 fn write_file(top: io.Folder, file: File, bytes: [u8]) {
+  claim before io.Folder.create_new(_, path, _, _) { path == file.path }
+  claim before io.File.add(_, added) { added == bytes and io.File.add never called }
+  claim if succeeds { io.File.add returned _ }
+
   created = top.create_new(file.path, none, mode: if file.is_executable { 0o755 } else { 0o644 })
   created.add(bytes)
   created.close()

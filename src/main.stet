@@ -58,6 +58,35 @@ fn read_patterns(texts: [Text]) -> List<glob.Pattern> {
 }
 
 fn investigate(options: Options) -> Results {
+  // An index means the same change in the survey, the trials and the report.
+  claim before trials.run(tried, ledger, _) {
+    any survey.run(_, surveyed, _, _) returned found {
+      surveyed == tried and identical(found.ledger, ledger)
+    }
+  }
+
+  claim if succeeds {
+    any trials.run(tried, _, _) returned ledger {
+      tried == result.changes and identical(ledger, result.ledger)
+    }
+  }
+
+  // No change or test file is dropped on the way.
+  claim if succeeds {
+    any Selection.changes(_, searched) returned found {
+      searched == result.project and found == result.changes
+    }
+  }
+
+  claim before survey.run(files, _, _, _) {
+    any Selection.test_files returned found { found == files }
+  }
+
+  // Each run copies the project in which the changes were found.
+  claim before Python.ask_in(runner, _, _, _) {
+    any Selection.changes(_, searched) returned _ { searched == runner.project }
+  }
+
   selection = Selection { only: read_patterns(options.only), tests: read_patterns(options.tests) }
   root = options.project.path()
   if io.is_within(copies.home(), root) {

@@ -30,6 +30,11 @@ type Status = passed | failed | skipped
 
 pub Python is Suite {
   fn ask(self, request: Request, limit: Duration) -> Suite.ask {
+    claim before Python.ask_in(_, _, asked, allowed) { asked == request and allowed == limit }
+    claim if result is :replied(reply) {
+      any Python.ask_in returned given { identical(given, reply) }
+    }
+
     :replied(
       copies.with_folder_in(@work_folder, folder => @ask_in(folder, request, limit))
     ) catch e {
@@ -42,6 +47,31 @@ pub Python is Suite {
 }
 
 fn Python.ask_in(self, folder: Path, request: Request, limit: Duration) -> Reply {
+  // The copy is of this project, with the request's change and no other.
+  claim copies.fill.calls.size <= 1
+  claim before copies.fill(_, copied, change) {
+    copied == @project and match request {
+      :run(_, asked) => change == asked
+      :list(_) | :trace(_) => change is none
+    }
+  }
+
+  // The process starts once the copy is whole, and is told what the request asks for.
+  claim before Python.run_process(_, arguments, allowed) {
+    copies.fill returned _
+      and allowed == limit
+      and any Python.arguments(_, _, asked) returned given {
+        asked == request and given == arguments
+      }
+  }
+
+  // The reply is about that process.
+  claim if succeeds {
+    (any Python.run_process returned ending {
+      any outcome_of(judged, _) returned outcome { judged == ending and outcome == result.outcome }
+    }) and any parse_trace(_, _) returned lines { identical(lines, result.lines) }
+  }
+
   top = io.Folder.open_to_edit(folder)
   for name in ["helpers", "scratch", @copy_name()] { top.make_folders(name, durable: false) }
   for (name, bytes) in helpers { top.save("helpers/{name}", bytes, durable: false) }
@@ -62,6 +92,12 @@ fn Python.ask_in(self, folder: Path, request: Request, limit: Duration) -> Reply
 fn Python.copy_name(self) -> Text { "copy/{project.file_name(@original)}" }
 
 fn Python.arguments(self, folder: Str, request: Request) -> List<Text> {
+  claim match request {
+    :list(file) => result.has("--file={file}")
+    :trace(test) | :run(test, _) =>
+      result.has("--file={test.file}") and result.has("--test={test.name}")
+  }
+
   var arguments: List<Text> = [
     "-B",
     "{folder}/helpers/break_it_runner.py",
