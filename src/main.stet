@@ -129,6 +129,16 @@ fn investigate(options: Options) -> Results {
 }
 
 fn run(options: Options) -> u8 {
+  // It exits with 0 only if every change was caught, and never without printing the report.
+  claim if succeeds {
+    any investigate returned results {
+      (result == 0)
+        == every change in 0..results.changes.size { results.ledger.verdict(change) is :caught(_) }
+    }
+  }
+
+  claim if succeeds { io.write_stdout returned _ }
+
   // Ctrl-C ends the work just as the deadline does, so there's still a report.
   (results, received) =
     sockets.until_signal([:int, :term, :hup], cleanup_time, () => investigate(options))

@@ -29,6 +29,26 @@ table section_for(verdict: Verdict) -> Section? {
   :unreached  => :unreached
 }
 
+spec fn belongs_in(section: Section, verdict: Verdict) -> Bool {
+  match section {
+    :unnoticed => verdict is :unnoticed
+    :dodged => verdict is :dodged
+    :unfinished => verdict is :unfinished
+    :untried => verdict is :untried
+    :unreached => verdict is :unreached
+  }
+}
+
+// A change that wasn't caught belongs in exactly one section, and one that was belongs in none.
+claim every verdict: Verdict {
+  Section.all.count(section => belongs_in(section, verdict))
+    == if verdict is :caught(_) { 0 } else { 1 }
+}
+
+// A file's position, and a name in that file.
+type Function = (Size, Text)
+data Entry { listed: List<Size> = [], caught: Int = 0, total: Int = 0 }
+
 // The most that's shown of the code before a change, in it, and after it.
 const excerpt_bytes = 60
 const line_breaks = ascii_set("\r\n")
@@ -38,15 +58,17 @@ pub fn Results.is_all_caught(self) -> Bool {
 }
 
 pub fn Results.text(self) -> Text {
-  verdicts = List.filled_by(@changes.size, change => @ledger.verdict(change))
-  var functions = Map<(Size, Text), List<Size>>()
-  for index, change in @changes {
-    functions.get_or_insert((change.file, change.function), []).push(index)
+  // Every section is drawn up, from all the changes and the ledger's verdicts on them.
+  claim every section: Section { entries(section) returned _ }
+  claim before entries(_, changes, verdicts) {
+    changes == @changes
+      and every change in 0..changes.size { verdicts.get(change) == @ledger.verdict(change) }
   }
 
+  verdicts = List.filled_by(@changes.size, change => @ledger.verdict(change))
   var lines = List<Text>()
   for section in Section.all {
-    add_section(edit lines, section.heading, @section_lines(section, functions, verdicts))
+    add_section(edit lines, section.heading, @section_lines(section, verdicts))
   }
 
   add_section(edit lines, "Set aside: these tests didn't pass on the unchanged code", @set_aside())
@@ -63,20 +85,50 @@ fn add_section(edit lines: List<Text>, heading: Str, take body: List<Text>) {
   lines.push("")
 }
 
-fn Results.section_lines(
-  self,
-  section: Section,
-  functions: Map<(Size, Text), List<Size>>,
-  verdicts: [Verdict],
-) -> List<Text> {
+// Returns what one section says of each function, in the order of the source.
+fn entries(section: Section, changes: [Change], verdicts: [Verdict]) -> Map<Function, Entry> {
+  require verdicts.size == changes.size
+
+  // A change is listed once if it belongs in this section, and otherwise not at all.
+  claim every index, change in changes {
+    result.get((change.file, change.function)) is some(entry)
+      and entry.listed.count_of(index) == if belongs_in(section, verdicts[index]) { 1 } else { 0 }
+  }
+
+  // It's never listed under another function.
+  claim every function, entry in result {
+    every index in entry.listed {
+      index < changes.size and function == (changes[index].file, changes[index].function)
+    }
+  }
+
+  var found = Map<Function, Entry>()
+  for index, change in changes {
+    invariant every _, each in found {
+      every listed in each.listed { listed < index }
+    }
+
+    invariant every done in 0..index {
+      found.get((changes[done].file, changes[done].function)) is some(each)
+        and each.listed.count_of(done) == if belongs_in(section, verdicts[done]) { 1 } else { 0 }
+    }
+
+    edit entry = found.get_or_insert((change.file, change.function), Entry {})
+    entry.total += 1
+    if verdicts[index] is :caught(_) { entry.caught += 1 }
+    if section_for(verdicts[index]) == section { entry.listed.push(index) }
+  }
+
+  found
+}
+
+fn Results.section_lines(self, section: Section, verdicts: [Verdict]) -> List<Text> {
   var lines = List<Text>()
-  for (position, function), members in functions {
-    listed = members.filter(change => section_for(verdicts[change]) == section)
-    if listed.is_empty() { continue }
+  for (position, function), entry in entries(section, @changes, verdicts) {
+    if entry.listed.is_empty() { continue }
     file = @project.files[position]
-    caught = members.count(change => verdicts[change] is :caught(_))
-    lines.push("  {file.path}: {function} ({caught} of {members.size} caught)")
-    for index in listed {
+    lines.push("  {file.path}: {function} ({entry.caught} of {entry.total} caught)")
+    for index in entry.listed {
       change = @changes[index]
       lines.push("  {"{change.line}".pad_start(5)}  {excerpt(file.bytes, change)}")
     }

@@ -1,4 +1,4 @@
-import ./changes
+import ./changes { Change }
 import ./ledger { Ledger, Outcome, Test, TestName }
 import ./project { File, Project }
 import ./survey { UnloadedFile }
@@ -87,4 +87,74 @@ test "each change that wasn't caught is listed once" (outcomes: List<Outcome?>, 
   for change in 0..outcomes.size {
     expect text.count("«{change} →") == if ledger.verdict(change) is :caught(_) { 0 } else { 1 }
   }
+}
+
+// What two tests did with a change, and what the report has to call that.
+table Fate    | first: Outcome? | second: Outcome? | heading: Str?              | label: Str {
+  failed      | :passed         | :failed("")      | none                       | "caught"
+  stopped     | :timed_out      | none             | none                       | "caught"
+  missed      | :passed         | :passed          | "Unnoticed: every"         | "unnoticed"
+  skipped     | :passed         | :skipped         | "Undecided: a test"        | "undecided"
+  wavered     | :wavered        | :passed          | "Undecided: a test"        | "undecided"
+  half_run    | :passed         | none             | "Unfinished: time"         | "unfinished"
+  not_run     | none            | none             | "Never tried: time"        | "never tried for lack of time"
+  not_reached | none            | none             | "Never tried: no reliable" | "reached by no reliable test"
+}
+
+type FileName = shop | cart
+type FunctionName = add | remove
+data Case { file: FileName, function: FunctionName, fate: Fate }
+
+// Each case gets a line of its own, whose one number is the case's position.
+fn results_of(cases: [Case]) -> Results {
+  var project = Project {}, found = List<Change>(), positions = List<Size>()
+  for file in FileName.all {
+    var source = ""
+    for at, case in cases {
+      if case.file != file { continue }
+      source += "def {case.function.name}(): x = {at}\n"
+      positions.push(at)
+    }
+
+    found.append(changes.in_file(project.files.size, source))
+    project.files.push(File { path: "{file.name}.py", bytes: source.bytes })
+  }
+
+  fates = positions.map(at => cases[at].fate)
+  reached = List.filled_by(fates.size, at => Size(at)).filter(at => fates[at] != :not_reached)
+  var ledger = Ledger.new([test_named("a", reached), test_named("b", reached)], true)
+  for change, fate in fates {
+    if fate.first is some(outcome) { ledger.record(change, 0, outcome) }
+    if fate.second is some(outcome) { ledger.record(change, 1, outcome) }
+  }
+
+  Results { project, changes: found, ledger }
+}
+
+test "each change is under its own heading and function, and is in the totals" (cases: List<Case>) {
+  results = results_of(cases)
+  lines = results.text().lines().map(line => "{line}")
+  for at, case in cases {
+    mark = "«{at} → {at + 1}»"
+    expect lines.count(line => line.contains(mark)) == if case.fate.heading is none { 0 } else { 1 }
+    heading = case.fate.heading else continue
+    position = lines.find_where(line => line.contains(mark)) else panic("it was counted above")
+    above = lines[..position]
+    expect above.last_where(line => not line.starts_with(" "))?.starts_with(heading) == true
+
+    siblings = cases.filter(other => other.file == case.file and other.function == case.function)
+    caught = siblings.count(other => other.fate.label == "caught")
+    expect above.last_where(line => not line.contains("«"))
+      == "  {case.file.name}.py: {case.function.name} ({caught} of {siblings.size} caught)"
+
+    number = cases[..=at].count(other => other.file == case.file)
+    expect lines[position].trim() == "{number}  def {case.function.name}(): x = {mark}"
+  }
+
+  for case in cases {
+    count = cases.count(other => other.fate.label == case.fate.label)
+    expect lines[lines.size - 1].contains(" {count} {case.fate.label}")
+  }
+
+  expect results.is_all_caught() == cases.all(case => case.fate.label == "caught")
 }
