@@ -56,6 +56,50 @@ class Stopping(Case):
         self.assertNotIn("Set aside", report)
         self.assert_nothing_is_running()
 
+    def test_a_test_that_passes_leaves_nothing_running(self):
+        self.pids = self.outside / "pids"
+        self.write("app.py", "x = 1")
+        self.write("test_app.py", f"""
+            import app, subprocess
+            def test_starts_a_daemon():
+                subprocess.check_call("setsid sleep 100 & echo $! >> {self.pids}", shell=True)
+            """)
+        self.assertIn("0 caught, 1 unnoticed", self.report(exit_code=1))
+        self.assertEqual(len(self.pids.read_text().split()), 3)
+        self.assert_nothing_is_running()
+
+    def test_time_runs_out_whatever_the_tests_do(self):
+        self.pids = self.outside / "pids"
+        self.write("app.py", "x = 1")
+        self.write("test_app.py", f"""
+            import os, signal, time
+            def note():
+                with open("{self.pids}", "a") as file:
+                    print(os.getpid(), file=file)
+            def test_stops_itself():
+                note()
+                os.kill(os.getpid(), signal.SIGSTOP)
+            def test_floods_its_output():
+                note()
+                for _ in range(10_000):
+                    print("." * 100_000)
+                    time.sleep(0.01)
+            def test_never_exits():
+                import threading
+                note()
+                threading.Thread(target=time.sleep, args=[100]).start()
+            def test_signals_its_group():
+                note()
+                os.killpg(0, signal.SIGTERM)
+            """)
+        started = time.monotonic()
+        report = self.report("--time=4s", "--jobs=4", exit_code=1)
+        self.assertLess(time.monotonic() - started, 10)
+        self.assertIn("test_signals_its_group: it was killed by signal 15", report)
+        self.assertIn("0 caught, 0 unnoticed, 1 never tried for lack of time", report)
+        self.assertEqual(len(self.pids.read_text().split()), 4)
+        self.assert_nothing_is_running()
+
     def test_a_signal_is_not_taken_for_an_endless_run(self):
         self.write_test_that_hangs("not app.ready")
         process = self.start()
