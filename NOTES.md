@@ -4,7 +4,7 @@
 
 - **Which language is the client's code in?** The spec doesn't say. The command works on Python.
 - **Is a run that loops forever a catch?** We say yes, since nobody would overlook a test that
-  hangs, provided that the same test ends in time on the unchanged code.
+  hangs, provided that it hangs again, and that the same test ends in time on the unchanged code.
 - **What about a line that no reliable test reaches?** Read strictly, its changes are unnoticed,
   since "every" test has passed. But nothing was run, so they're listed apart, as never tried.
 - **What if a test fails only some of the time with a change, and never without it?** That may be
@@ -30,10 +30,11 @@
 - Each test runs alone, so one that depends on an earlier test is set aside.
 - A test that's skipped, or is expected to fail, is set aside. If it's only skipped or missing once
   a change is made, it has neither passed nor caught it, and the change may be listed as undecided.
-- So is one whose body never runs, because it has a `yield` or nothing awaits it. With `--pytest`,
-  that's left to pytest.
+- A test whose body never runs, because it has a `yield` or nothing awaits it, is set aside. With
+  `--pytest`, that's left to pytest.
 - A change with only some of its tests run when time is up is listed as unfinished. A run that the
-  deadline interrupts counts for nothing, so if it was the first, the change was never tried.
+  deadline interrupts counts for nothing, and nor does a failure that hasn't been repeated yet. So
+  if that was its first test, the change was never tried.
 - No change is tried until every test has been run on the unchanged code.
 - A test that exits or crashes before it gives a result has failed, even with exit code 0.
 - A `test*.py` that mentions `TestCase` holds tests too. Test files are never changed. Nor, unless
@@ -45,6 +46,8 @@
   they leave out pipes, sockets, and links that don't lead to something in the project.
 - Imports look in the copy's top folder and its `src`, and in the copy's version of any folder of the
   project that's on Python's path. A test that still runs the original code is set aside.
+- Python doesn't say which folder an `os.open` starts from. So writing to a relative path is stopped
+  if it would lead into the original from any folder that the test has open.
 - `--time` starts once the project has been read. After a signal, the command reports and then ends
   by that signal.
 - The folder `break-it` is private, so two users who run the command at once need different TMPDIRs.

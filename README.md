@@ -63,28 +63,45 @@ Every run gets a new process and a new copy of the project. Copying 2,700 files 
 ## What's proved, and what isn't
 
 **Proved**
-- A change is called unnoticed exactly when it has reliable tests that reach it, and each has a
-  recorded pass against it.
-- Credit only goes to a test with a recorded failure or stopped run against that change, and none on
-  the unchanged code. Before such a result is recorded, the test is run on the unchanged code again.
+- *Verdicts.* A change is called unnoticed exactly when the survey of step 1 is complete, the change
+  has reliable tests that reach it, and each has a recorded pass against it. Credit only goes to a
+  test with a recorded failure or stopped run against that change, and none on the unchanged code.
   A test that has been set aside is never trusted again.
-- The test that's picked for a change is reliable, reaches it, and has no result for it yet.
-- Each file that's put in a copy has the bytes that were read, apart from the run's one change, and
-  no file that was read is left out.
+- *The survey.* A reliable test passed both its runs, and reaches just the changes whose statements
+  have a line in its own trace. The survey is complete only if every test file was asked for its
+  tests, and each one that was named is on record. A file that won't load names none.
+- *Trials.* The test that's picked for a change is reliable, reaches it, and has no result for it
+  yet. A result is recorded for the test that ran and the change that it ran with. A failure is
+  only recorded if the test failed in all three runs with the change, and passed again without it.
+- *Finishing.* If the command gets as far as a report, no change is left unfinished or untried for
+  lack of time unless a run was interrupted.
+- *Copies.* A run's process starts only once its copy is filled, with the change that was asked for.
+  Each file has the bytes that were read, apart from that change, and no file is left out.
+- *The report.* Each change that wasn't caught is entered once, in the section for its verdict and
+  under its own function. The command exits with 0 only if every change was caught.
 
 **Checked by the compiler, and as it runs:** the command itself can only write in `break-it` in the
 temporary folder, and it refuses a project that contains that folder.
 
-**Only tested:** finding the changes and the tests, seeing which lines a test reaches and whether it
-passed, writing a copy's files to disk, the order of the runs, stopping on time, and the report.
+**Only tested,** which is where the proofs stop:
+- All that runs in Python: finding a file's tests, seeing which lines one reaches and whether it
+  passed, and stopping it from changing the original. Reading its trace and answer back is too.
+- Finding the changes and the test files, and that a copy is made in the folder where its test runs.
+- That the trials, as they run at once, keep one record that starts as the survey's. Each update to
+  that record is proved to change nothing else.
+- That only the deadline or a signal interrupts a run, that the command then stops, and that nothing
+  is left running.
+- The order of the runs, the rechecks of step 6, and the report's text and counts.
+
 It has been tried with Python 3.8 to 3.13. `--pytest` has only met a stand-in for pytest.
 
 ## What it can't see
 
 - It isn't a sandbox. Tests run changed code with your rights, so keep them away from real data.
-  Python code that writes to the original by its full path is stopped, but a shell command, a C
-  extension or a Python that's started with an empty environment isn't.
+  Python code that would change the original is stopped, but a shell command, a C extension, SQL
+  that names a file, or a Python that's started with an empty environment isn't.
 - Lines that run in such a Python, or from source text that a test has copied elsewhere, aren't
   seen as reached.
-- A test that fails rarely can pass every run on the unchanged code, and keep its credit.
+- A flaky test can still get credit if it fails three times with one change, and never without it.
+  For one that fails one time in ten, that's less than once in 1,000 changes.
 - Some changes make no difference to what the code does, so no test could catch them.
