@@ -30,5 +30,35 @@ class Mocking(Case):
             """)
         self.assertIn("1 change: 1 caught", self.report(exit_code=0))
 
+    def test_whatever_is_mocked(self):
+        """Each test replaces every function and class of one module."""
+        modules = "builtins genericpath io os os.path posix stat sys threading".split()
+        for module in modules:
+            name = module.replace(".", "_")
+            self.write(f"uses_{name}.py", "def answer():\n    return 42\n")
+            self.write(f"test_{name}.py", f"""
+                import {module}, uses_{name} as app
+                from io import FileIO
+                def test_mocked():
+                    names, calls, denied = vars({module}), [], PermissionError
+                    real = {{name: value for name, value in names.items() if callable(value)}}
+                    names.update(dict.fromkeys(real, lambda *given, **_: calls.append(given)))
+                    try:
+                        answer = app.answer()
+                        FileIO("new", "w").close()
+                        FileIO("{self.project}/data", "w").close()
+                        answer = None
+                    except denied:
+                        pass
+                    finally:
+                        names.update(real)
+                    assert (answer, calls) == (42, [])
+                """)
+        count = len(modules)
+        self.assertEqual(
+            self.report("--only=uses_*", exit_code=0),
+            f"{count} tests: {count} reliable.\n{count} changes: {count} caught, 0 unnoticed.\n",
+        )
+
 
 unittest.main()
