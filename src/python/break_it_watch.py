@@ -1,12 +1,19 @@
 """Watches a Python process that runs in a copy of the client's project."""
 import atexit
+import builtins
 import os
 import sys
 import threading
 
 # These are bound now, since a test may replace them with mocks.
-from os import close, fsdecode, fsencode, listdir, open as open_descriptor, write
-from os.path import exists, isdir, join, realpath, split
+from os import PathLike, close, listdir, open as open_descriptor, write
+from sys import audit
+
+from break_it_paths import (
+    as_bytes, as_text, exists, is_folder, is_within, join, path_below, real_entry, real_path,
+)
+
+__builtins__ = dict(vars(builtins))
 
 WRITE_FLAGS = os.O_WRONLY | os.O_RDWR | os.O_CREAT | os.O_TRUNC
 DESCRIPTORS = "/proc/self/fd"
@@ -46,12 +53,6 @@ def start():
             trace_lines(copy, os.environ["BREAK_IT_TRACE"])
 
 
-def path_below(folder, path):
-    """Returns `path` relative to `folder`, or None if it's somewhere else."""
-    full, prefix = realpath(path) + "/", folder.rstrip("/") + "/"
-    return full[len(prefix) : -1] if full.startswith(prefix) else None
-
-
 def twin_in_copy(path, original, copy):
     """Returns the copy's version of a path in the original, or None if there isn't one."""
     below = path_below(original, path)
@@ -73,9 +74,9 @@ def written_paths(event, arguments):
         path = arguments[path_at]
         if isinstance(path, int):
             path = f"{DESCRIPTORS}/{path}"
-        if not isinstance(path, (str, bytes, os.PathLike)) or "\0" in fsdecode(path):
+        if not isinstance(path, (str, bytes, PathLike)) or "\0" in as_text(path):
             continue  # A socket's address needn't be a file.
-        path = fsdecode(path)
+        path = as_text(path)
 
         if event == "sqlite3.connect" and path.startswith("file:"):
             from urllib.parse import unquote, urlsplit  # It's slow to load, and seldom needed.
@@ -88,26 +89,21 @@ def written_paths(event, arguments):
         # The event for os.open leaves out its dir_fd, which may be any folder that's open.
         if event == "open" and arguments[1] is None and not path.startswith("/"):
             folders = (f"{DESCRIPTORS}/{number}" for number in listdir(DESCRIPTORS))
-            yield from (join(folder, path) for folder in folders if isdir(folder))
+            yield from (join(folder, path) for folder in folders if is_folder(folder))
 
 
 def would_change(original, event, path):
-    folder, name = split(path)
-    entry = realpath(path) if name in ("", ".", "..") else join(realpath(folder), name)
+    entry = real_entry(path)
     if is_within(original, entry) or (event == "os.rename" and is_within(entry, original)):
         return True
-    return event not in EVENTS_ON_LINKS and is_within(original, realpath(path))
-
-
-def is_within(folder, real_path):
-    return (real_path + "/").startswith(folder.rstrip("/") + "/")
+    return event not in EVENTS_ON_LINKS and is_within(original, real_path(path))
 
 
 def with_audit_event(make_node):
     """Python raises no event of its own for os.mkfifo or os.mknod."""
 
     def audited(path, *arguments, dir_fd=None, **named):
-        sys.audit("break_it.make_node", path, dir_fd)
+        audit("break_it.make_node", path, dir_fd)
         return make_node(path, *arguments, dir_fd=dir_fd, **named)
 
     os.supports_dir_fd.add(audited)
@@ -128,7 +124,7 @@ def guard_original(original, copy):
         elif event in WRITING_EVENTS:
             for path in written_paths(event, arguments):
                 if would_change(original, event, path):
-                    raise PermissionError(f"it would change the original {realpath(path)}")
+                    raise PermissionError(f"it would change the original {real_path(path)}")
 
     sys.addaudithook(check)
     os.mkfifo, os.mknod = with_audit_event(os.mkfifo), with_audit_event(os.mknod)
@@ -142,7 +138,7 @@ def trace_lines(copy, log):
 
     def record(path, numbers):
         descriptor = open_descriptor(log, os.O_WRONLY | os.O_APPEND | os.O_CREAT, 0o600)
-        write(descriptor, b"".join(b"%d %s\0" % (number, fsencode(path)) for number in numbers))
+        write(descriptor, b"".join(b"%d %s\0" % (number, as_bytes(path)) for number in numbers))
         close(descriptor)
 
     def tracer_for(path):
