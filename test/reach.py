@@ -37,6 +37,16 @@ class Reach(Case):
             """)
         self.assert_caught()
 
+    def test_in_a_child_that_has_its_own_pythonpath(self):
+        self.write("app.py", ANSWER)
+        self.write("test_app.py", """
+            import os, subprocess, sys
+            def test_command():
+                command = [sys.executable, "-c", "import app; assert app.answer() == 42"]
+                subprocess.check_call(command, env={**os.environ, "PYTHONPATH": os.getcwd()})
+            """)
+        self.assert_caught()
+
     def test_in_a_thread(self):
         self.write("app.py", ANSWER)
         self.write("test_app.py", """
