@@ -26,7 +26,9 @@
 - A test reaches a change if it runs any line of that statement, even while it imports the file. So
   a constant or a default argument is reached by every test that imports its module.
 - If something turns a test's trace off, even for a time or in one thread, the test counts as
-  reaching all of every module it loaded.
+  reaching all of every file it loaded.
+- A test counts as reaching the whole project if it starts a program in a way that would hide a
+  Python from the trace: with an environment that lacks ours, or with `-I`, `-E` or `-S`.
 - Each test runs alone, so one that depends on an earlier test is set aside.
 - A test that's skipped, or is expected to fail, is set aside. If it's only skipped or missing once
   a change is made, it has neither passed nor caught it, and the change may be listed as undecided.

@@ -10,6 +10,7 @@ import ./copies
 import ./ledger { Outcome }
 import ./project { Project }
 import ./suite { Reply, Request, Suite, Trouble }
+import ./tokens
 
 const helpers = embed "python/"
 
@@ -170,18 +171,31 @@ fn outcome_of(ending: exec.StopResult, answer: Answer?) -> Outcome {
   }
 }
 
-// Each record is a line's number, a space and a path. Those of files that the test made are left
-// out.
+// python/break_it_trace.py describes the records. Those of files that the test made are left out.
 fn parse_trace(project: Project, trace: [u8]) -> Set<Line> {
   var positions = Map<List<u8>, Size>()
   for index, file in project.files { positions[system.raw_name_bytes(file.path)] = index }
 
   var lines = Set<Line>()
+  var whole_files = Set<Size>()
   for record in trace.split(0) {
-    (digits, some(path)) = record.cut(' ') else continue
-    file = positions.get(path) else continue
-    number = Size.of(digits.to_int() else continue) else continue
-    lines.add(Line { file, number })
+    match record.cut(' ') {
+      ("*", some("")) => for file in 0..project.files.size { whole_files.add(file) }
+      ("*", some(path)) => whole_files.add(positions.get(path) else continue)
+      (digits, some(path)) => {
+        file = positions.get(path) else continue
+        number = Size.of(digits.to_int() else continue) else continue
+        lines.add(Line { file, number })
+      }
+      (_, none) => {}
+    }
+  }
+
+  for file in whole_files {
+    if not project.files[file].path.ends_with(".py") { continue }
+    for number in 1..=tokens.line_starts(project.files[file].bytes).size {
+      lines.add(Line { file, number })
+    }
   }
 
   lines

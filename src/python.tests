@@ -17,3 +17,17 @@ test "a trace gives the lines of the project's own files" {
   expect parse_trace(project, "3 b c.py\u{0}1 a.py\u{0}9 made.py\u{0}3 b c.py\u{0}").keys()
     == [Line { file: 1, number: 3 }, Line { file: 0, number: 1 }]
 }
+
+test "a star stands for every line of a file, or of all the code" {
+  project = Project {
+    files: [
+      File { path: "a.py", bytes: "x\ry".bytes },
+      File { path: "b.py", bytes: "z".bytes },
+      File { path: "data.csv", bytes: "1".bytes },
+    ],
+  }
+
+  first = [Line { file: 0, number: 1 }, Line { file: 0, number: 2 }]
+  expect parse_trace(project, "* a.py\u{0}* made.py\u{0}").keys() == first
+  expect parse_trace(project, "* \u{0}").keys() == first[..] + [Line { file: 1, number: 1 }]
+}

@@ -1,16 +1,15 @@
 """Watches a Python process that runs in a copy of the client's project."""
-import atexit
 import builtins
 import os
 import sys
-import threading
 
 # These are bound now, since a test may replace them with mocks.
-from os import PathLike, close, listdir, open as open_descriptor, write
+from os import PathLike, listdir
 from sys import audit
 
+import break_it_trace
 from break_it_paths import (
-    as_bytes, as_text, exists, is_folder, is_within, join, path_below, real_entry, real_path,
+    as_text, exists, is_folder, is_within, join, path_below, real_entry, real_path,
 )
 
 __builtins__ = dict(vars(builtins))
@@ -50,7 +49,7 @@ def start():
     if copy:
         guard_original(os.environ["BREAK_IT_ORIGINAL"], copy)
         if "BREAK_IT_TRACE" in os.environ:
-            trace_lines(copy, os.environ["BREAK_IT_TRACE"])
+            break_it_trace.start(copy, os.environ["BREAK_IT_TRACE"])
 
 
 def twin_in_copy(path, original, copy):
@@ -128,63 +127,3 @@ def guard_original(original, copy):
 
     sys.addaudithook(check)
     os.mkfifo, os.mknod = with_audit_event(os.mkfifo), with_audit_event(os.mknod)
-
-
-def trace_lines(copy, log):
-    """Adds "NUMBER PATH" and a NUL to the log when each line of the copy first runs.
-
-    Nothing is buffered, since a process may fork, or end without cleaning up.
-    """
-
-    def record(path, numbers):
-        descriptor = open_descriptor(log, os.O_WRONLY | os.O_APPEND | os.O_CREAT, 0o600)
-        write(descriptor, b"".join(b"%d %s\0" % (number, as_bytes(path)) for number in numbers))
-        close(descriptor)
-
-    def tracer_for(path):
-        seen = {None}
-
-        def on_line(frame, event, _):
-            if event == "line" and frame.f_lineno not in seen:
-                seen.add(frame.f_lineno)
-                record(path, [frame.f_lineno])
-            return on_line
-
-        return on_line
-
-    tracers = {}
-
-    def on_call(frame, _event, _):
-        name = frame.f_code.co_filename
-        if name not in tracers:
-            path = None if name.startswith("<") else path_below(copy, name)
-            tracers[name] = tracer_for(path) if path else None
-        return tracers[name]
-
-    was_replaced = False
-
-    def noting_replacement(settrace):
-        # The trace may be back by the time that the process ends, or be off in only one thread.
-        def replace(tracer):
-            nonlocal was_replaced
-            was_replaced = was_replaced or tracer is not on_call
-            settrace(tracer)
-
-        return replace
-
-    def make_up_for_lost_trace():
-        # A debugger, a coverage tool or a RecursionError turns the trace off. The test may then
-        # have run any line of any module that it loaded.
-        if sys.gettrace() is on_call and not was_replaced:
-            return
-        for module in list(sys.modules.values()):
-            file = getattr(module, "__file__", None)
-            path = isinstance(file, str) and file.endswith(".py") and path_below(copy, file)
-            if path and exists(file):
-                with open(file, "rb") as source:
-                    record(path, range(1, len(source.read().splitlines()) + 1))
-
-    atexit.register(make_up_for_lost_trace)
-    for module in threading, sys:
-        module.settrace = noting_replacement(module.settrace)
-        module.settrace(on_call)
