@@ -107,5 +107,15 @@ class Finding(Case):
             """)
         self.assert_one_test_catches_it()
 
+    def test_a_skipped_test_is_set_aside_whatever_it_is_called(self):
+        self.write("app.py", "x = 1")
+        self.write("test_app.py", """
+            import app, unittest
+            @unittest.skip("not yet")
+            class Letters(unittest.TestCase):
+                def test_case(self): assert app.x == 1
+            """)
+        self.assertIn("1 test: 0 reliable.", self.report(exit_code=2))
+
 
 unittest.main()
