@@ -1,5 +1,6 @@
 #!/usr/bin/env python3
 """Every test is either run or mentioned, and none counts as reliable unless its body runs."""
+import itertools
 import sys
 import unittest
 
@@ -116,6 +117,25 @@ class Finding(Case):
                 def test_case(self): assert app.x == 1
             """)
         self.assertIn("1 test: 0 reliable.", self.report(exit_code=2))
+
+    def test_no_way_of_not_running_counts_as_a_pass(self):
+        ways = [
+            "def setUp(self): self.skipTest('')",
+            "@classmethod\n  def setUpClass(cls): raise unittest.SkipTest",
+            "__unittest_skip__ = True",
+            "def run(self, result): pass",
+            "def __call__(self, result): pass",
+            "def run(self, result): result.startTest(self); result.stopTest(self)",
+        ]
+        members = ["pass", "test_case = None", "params = {}", "_message = ''"]
+        cases = list(itertools.product(ways, members))
+        self.write("app.py", "x = 1")
+        self.write("test_app.py", "import app, unittest\n" + "".join(
+            f"class C{at}(unittest.TestCase):\n  {way}\n  {member}\n  def test_it(self): pass\n"
+            for at, (way, member) in enumerate(cases)
+        ))
+        report = self.report(exit_code=2)
+        self.assertEqual(report.count("it's skipped"), len(cases), report)
 
 
 unittest.main()
