@@ -32,6 +32,7 @@
 - Each test runs alone, so one that depends on an earlier test is set aside.
 - A test that's skipped, or is expected to fail, is set aside. If it's only skipped or missing once
   a change is made, it has neither passed nor caught it, and the change may be listed as undecided.
+  Skipping a subtest doesn't skip the test.
 - A test whose body never runs, because it has a `yield` or nothing awaits it, is set aside. With
   `--pytest`, that's left to pytest.
 - A change with only some of its tests run when time is up is listed as unfinished. A run that the

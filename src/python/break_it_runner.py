@@ -157,9 +157,16 @@ def tests_in(path):
 
 
 class Result(unittest.TestResult):
-    """Keeps the answer for one test. A skipped subtest doesn't make the whole test skipped."""
+    """Keeps the answer for one test, which hasn't passed until unittest says so."""
 
-    answer = passed()
+    answer = skipped()
+
+    def unless_failed(self, answer):
+        if self.answer["status"] != "failed":
+            self.answer = answer
+
+    def addSuccess(self, test):
+        self.unless_failed(passed())
 
     def addError(self, test, error):
         self.answer = failed_with(error[1])
@@ -171,8 +178,8 @@ class Result(unittest.TestResult):
             self.addError(test, error)
 
     def addSkip(self, test, reason):
-        if not hasattr(test, "test_case") and self.answer == passed():
-            self.answer = skipped()
+        # After a skipped subtest the rest of the test runs, but unittest reports no success.
+        self.unless_failed(passed() if isinstance(test, unittest.case._SubTest) else skipped())
 
     def addExpectedFailure(self, test, error):
         self.answer = skipped()
