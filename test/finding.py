@@ -137,5 +137,10 @@ class Finding(Case):
         report = self.report(exit_code=2)
         self.assertEqual(report.count("it's skipped"), len(cases), report)
 
+    def test_a_test_file_that_is_a_link(self):
+        self.write("shared/checks.py", "import app\ndef test_value(): assert app.answer() == 42")
+        (self.project / "test_app.py").symlink_to("shared/checks.py")
+        self.assert_one_test_catches_it()
+
 
 unittest.main()
