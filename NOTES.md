@@ -40,8 +40,11 @@
   if that was its first test, the change was never tried.
 - No change is tried until every test has been run on the unchanged code.
 - A test that exits or crashes before it gives a result has failed, even with exit code 0.
-- A `test*.py` that mentions `TestCase` holds tests too. Test files are never changed. Nor, unless
-  `--only` names them, are `setup.py`, `conftest.py` and folders called `test` or `tests`.
+- A `test*.py` that mentions `TestCase`, `self.assert` or `load_tests` holds tests too. In a folder
+  called `test` or `tests`, so does such an `__init__.py`, and `def test` is enough for either.
+- A link with a test file's name is a test file, and what it leads to isn't changed.
+- Test files are never changed. Nor, unless `--only` names them, are `setup.py`, `conftest.py` and
+  folders called `test` or `tests`.
 - A `test…` function or a `Test…` class that a test file imports is one of its tests, as it is for
   pytest, unless its `__test__` is false.
 - `if __name__ == …` isn't changed, nor is anything inside a string.

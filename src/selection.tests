@@ -1,5 +1,5 @@
 import glob
-import ./project { File, Project }
+import ./project { File, Link, Project }
 
 const paths: List<Text> = [
   "README.md", "app/cart.py", "app/cart_test.py", "app/checks/rules.py", "app/testimony.py",
@@ -39,4 +39,25 @@ test "any test*.py holds tests if it has a TestCase" {
 
   expect Selection {}.test_files(project) == ["testcart.py"]
   expect Selection {}.changes(project).is_empty()
+}
+
+test "in a folder of tests, any test*.py or __init__.py that defines one holds tests" {
+  names = ["tests/__init__.py", "tests/testcart.py", "tests/tools.py", "__init__.py", "testing.py"]
+  project = Project { files: names.map(path => File { path, bytes: "def test_a(): f()".bytes }) }
+  expect Selection {}.test_files(project) == ["tests/__init__.py", "tests/testcart.py"]
+}
+
+test "a link to tests is a test file, but a link to code doesn't stop it from being changed" {
+  project = Project {
+    files: ["app.py", "checks.py"].map(path => File { path, bytes: "x = 1".bytes }),
+    links: [
+      Link { path: "tests/app.py", target: "app.py" },
+      Link { path: "tests/test_app.py", target: "checks.py" },
+      Link { path: "test_folder.py", target: "tests" },
+    ],
+  }
+
+  expect Selection {}.test_files(project) == ["tests/test_app.py"]
+  selection = each(Selection {}, Selection { tests: patterns("tests") })
+  expect selection.changes(project).map(change => change.file) == [0]
 }

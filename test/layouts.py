@@ -50,5 +50,14 @@ class Layouts(Case):
                     "1 test: 1 reliable.\n1 change: 1 caught, 0 unnoticed.\n",
                 )
 
+    def test_a_package_that_searches_its_own_folder_adds_no_tests(self):
+        self.lay_out("tests/test_app.py", STYLES[0], is_link=False)
+        self.write("tests/__init__.py", """
+            import os
+            def load_tests(loader, _, pattern):
+                return loader.discover(os.path.dirname(__file__), pattern)
+            """)
+        self.assertIn("1 test: 1 reliable.", self.report(exit_code=0))
+
 
 unittest.main()

@@ -56,7 +56,7 @@ def enter_copy(copy, original):
 def import_test_file(path):
     """Imports a file under its full name, from the folder above its outermost package."""
     folder, name = os.path.split(os.path.abspath(path))
-    names = [name[: -len(".py")]]
+    names = [] if name == "__init__.py" else [name[: -len(".py")]]
     while os.path.exists(os.path.join(folder, "__init__.py")):
         folder, package = os.path.split(folder)
         names.insert(0, package)
@@ -143,8 +143,10 @@ def require_body_to_run(test):
 
 def tests_in(path):
     module = import_test_file(path)
+    # A package's load_tests may search its folder, but those files are each asked for their own.
+    pattern = "no other file" if hasattr(module, "__path__") else None
     tests = {}
-    for test in flatten(unittest.defaultTestLoader.loadTestsFromModule(module)):
+    for test in flatten(unittest.defaultTestLoader.loadTestsFromModule(module, pattern=pattern)):
         name = test.id()
         if name.startswith(module.__name__ + "."):
             name = name[len(module.__name__) + 1 :]
