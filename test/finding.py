@@ -142,5 +142,25 @@ class Finding(Case):
         (self.project / "test_app.py").symlink_to("shared/checks.py")
         self.assert_one_test_catches_it()
 
+    def test_a_plain_test_is_set_up_and_torn_down(self):
+        self.write("test_app.py", """
+            import app
+            class TestAnswer:
+                def setup_method(self): self.seen = []
+                def test_value(self): self.seen.append(app.answer())
+                def teardown_method(self): assert self.seen == [42]
+            """)
+        self.assert_one_test_catches_it()
+
+    def test_a_class_in_a_class(self):
+        self.write("test_app.py", """
+            import app
+            class TestApp:
+                class TestAnswer:
+                    def test_value(self): assert app.answer() == 42
+            TestApp.TestAnswer.TestOuter = TestApp
+            """)
+        self.assert_one_test_catches_it()
+
 
 unittest.main()
