@@ -162,5 +162,39 @@ class Finding(Case):
             """)
         self.assert_one_test_catches_it()
 
+    def test_each_setup_and_teardown_runs_in_order_and_can_catch_a_change(self):
+        """Every step checks a constant of its own, and that the step before it has run."""
+        steps = [
+            "setup_module(module)", "setup_function(function)", "test_function()",
+            "teardown_function()", "teardown_module()",
+        ]
+        class_steps = [
+            "setUpModule()", "setup_class(cls)", "setup_method(self, method)", "test_method(self)",
+            "teardown_method(self)", "teardown_class(cls)", "tearDownModule()",
+        ]
+        constants = ""
+        for file, heads in ("test_functions", steps), ("test_classes", class_steps):
+            outside, inside = "import app\ndone = []\n", "class TestIt:\n  pass\n"
+            for at, head in enumerate(heads):
+                constants += f"{file}_{at} = {at}\n"
+                step = f"def {head}: assert len(done) == app.{file}_{at}; done.append(1)\n"
+                if "(self" in head or "(cls" in head:
+                    inside += "  @classmethod\n" * head.startswith("setup_class") + "  " + step
+                else:
+                    outside += step
+            self.write(f"{file}.py", outside + inside)
+        self.write("app.py", constants)
+        self.assertIn("2 tests: 2 reliable.\n12 changes: 12 caught", self.report(exit_code=0))
+
+    def test_a_teardown_runs_after_a_failure(self):
+        log = self.outside / "log"
+        self.write("app.py", "x = 1")
+        self.write("test_app.py", f"""
+            def test_fails(): raise KeyError("first")
+            def teardown_function(): open("{log}", "w").close()
+            """)
+        self.assertIn("test_fails: KeyError: 'first'", self.report(exit_code=2))
+        self.assertTrue(log.exists())
+
 
 unittest.main()
