@@ -4,6 +4,7 @@ python.stet starts this with the client's interpreter, and reads the answer from
 exit code wouldn't do, since changed code may call exit(0) before any test has run.
 """
 import argparse
+import contextlib
 import functools
 import importlib
 import importlib.util
@@ -85,18 +86,59 @@ def plain_tests(module):
     As with pytest, it doesn't matter where one was defined.
     """
     for name, value in list(vars(module).items()):
-        if inspect.isclass(value):
-            if name.startswith("Test") and not issubclass(value, unittest.TestCase):
-                for method in test_methods(value):
-                    yield f"{name}.{method}", lambda cls=value, m=method: getattr(cls(), m)()
+        if is_plain_class(name, value):
+            yield from plain_methods(module, name, [value])
         elif name.startswith("test") and is_function(value) and getattr(value, "__test__", True):
-            yield name, value
+            yield name, functools.partial(run_function, module, value)
 
 
-def test_methods(cls):
+def is_plain_class(name, value):
+    is_named = name.startswith("Test") and inspect.isclass(value)
+    return is_named and not issubclass(value, unittest.TestCase)
+
+
+def plain_methods(module, class_name, classes):
+    """`classes` ends with the one to look in, after those that it's inside."""
+    cls = classes[-1]
     if not getattr(cls, "__test__", True):
-        return []
-    return [name for name in dir(cls) if name.startswith("test") and callable(getattr(cls, name))]
+        return
+    for name in dir(cls):
+        value = getattr(cls, name, None) if name.startswith(("test", "Test")) else None
+        if is_plain_class(name, value) and value not in classes:
+            yield from plain_methods(module, f"{class_name}.{name}", [*classes, value])
+        elif name.startswith("test") and callable(value):
+            yield f"{class_name}.{name}", functools.partial(run_method, module, cls, name)
+
+
+def run_function(module, function):
+    with set_up(module, "module", module), set_up(module, "function", function):
+        call_test(function)
+
+
+def run_method(module, cls, name):
+    with set_up(module, "module", module), set_up(cls, "class", cls):
+        instance = cls()
+        method = getattr(instance, name)
+        with set_up(instance, "method", method):
+            call_test(method)
+
+
+@contextlib.contextmanager
+def set_up(owner, level, subject):
+    """Calls the likes of setup_method and teardown_method, as pytest does."""
+
+    def call(name, unittest_name):
+        hook = getattr(owner, unittest_name, None) if level == "module" else None
+        hook = hook or getattr(owner, name, None)
+        if inspect.isfunction(hook) or inspect.ismethod(hook):
+            parameter_count = hook.__code__.co_argcount - (1 if inspect.ismethod(hook) else 0)
+            hook(*([subject] if parameter_count else []))
+
+    call(f"setup_{level}", "setUpModule")
+    try:
+        yield
+    finally:
+        call(f"teardown_{level}", "tearDownModule")
 
 
 def call_test(function):
@@ -153,8 +195,8 @@ def tests_in(path):
         while name in tests:
             name += "'"
         tests[name] = test
-    for name, function in plain_tests(module):
-        tests[name] = unittest.FunctionTestCase(lambda test=function: call_test(test))
+    for name, run in plain_tests(module):
+        tests[name] = unittest.FunctionTestCase(lambda run=run: run())
     return tests
 
 
