@@ -196,5 +196,21 @@ class Finding(Case):
         self.assertIn("test_fails: KeyError: 'first'", self.report(exit_code=2))
         self.assertTrue(log.exists())
 
+    def test_a_name_that_has_the_path_of_the_copy(self):
+        self.write("test_app.py", """
+            import app
+            def check(): assert app.answer() == 42
+            globals()[f"test_{__file__}"] = check
+            """)
+        self.assert_one_test_catches_it()
+
+    def test_a_name_that_has_a_nul(self):
+        self.write("test_app.py", r"""
+            import app
+            def check(): assert app.answer() == 42
+            globals()["test_\0"] = check
+            """)
+        self.assert_one_test_catches_it()
+
 
 unittest.main()
