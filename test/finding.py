@@ -212,5 +212,19 @@ class Finding(Case):
             """)
         self.assert_one_test_catches_it()
 
+    def test_any_name_leads_to_its_own_test(self):
+        """The names come in pairs that are easy to confuse, and each test has its own constant."""
+        names = [
+            r"'\0'", r"r'\x00'", r"'\udc80'", r"'\udc81'", r"'\ud800'", r"'\ufffd'", r"'\n'",
+            "'a' * 200_000", "'a' * 200_000 + 'b'", "__file__", "'./test_app.py'",
+            "os.getcwd()", "tempfile.gettempdir()", "'é --x=y'",
+        ]
+        self.write("app.py", "".join(f"x{at} = 0\n" for at in range(len(names))))
+        self.write("test_app.py", "import app, os, tempfile\n" + "".join(
+            f"globals()['test_' + {name}] = lambda: 1 / (app.x{at} == 0)\n"
+            for at, name in enumerate(names)
+        ))
+        self.assertIn("14 tests: 14 reliable.\n14 changes: 14 caught", self.report(exit_code=0))
+
 
 unittest.main()

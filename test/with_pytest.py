@@ -34,9 +34,12 @@ def main(arguments, plugins):
 
 
 class WithPytest(Case):
-    def test_verdicts(self):
+    def setUp(self):
+        super().setUp()
         if not importlib.util.find_spec("pytest"):
             (self.outside / "pytest.py").write_text(STAND_IN)
+
+    def test_verdicts(self):
         self.write("app.py", "x = 1\ny = 2\n")
         self.write("test_app.py", """
             import app
@@ -46,6 +49,15 @@ class WithPytest(Case):
         report = self.report("--pytest", exit_code=1, PYTHONPATH=str(self.outside))
         self.assertIn("test_app.py: test_broken: E ", report)
         self.assertIn("2 tests: 1 reliable.\n2 changes: 1 caught, 1 unnoticed.", report)
+
+    def test_a_name_that_has_the_path_of_the_copy(self):
+        self.write("app.py", "x = 1")
+        self.write("test_app.py", """
+            import app
+            def check(): assert app.x == 1
+            globals()[f"test_x[{__file__}]"] = check
+            """)
+        self.assertIn("1 caught", self.report("--pytest", exit_code=0, PYTHONPATH=str(self.outside)))
 
 
 unittest.main()
