@@ -48,6 +48,8 @@
 - A `test…` function or a `Test…` class that a test file imports is one of its tests, as it is for
   pytest, unless its `__test__` is false. So is a `Test…` class inside another.
 - Without `--pytest`, plain tests get `setup_method`, `teardown_module` and the like, but no fixtures.
+- In a test's name, the copy's path is shown as `.`, what can't be printed is escaped, and a long
+  name is cut short.
 - `if __name__ == …` isn't changed, nor is anything inside a string.
 - Copies leave out version control, caches, `node_modules` and virtual environments. With a message,
   they leave out pipes, sockets, and links that don't lead to something in the project.

@@ -13,8 +13,14 @@ import json
 import os
 import sys
 import unittest
+from binascii import crc32
 
 import break_it_watch
+
+MAX_NAME_LENGTH = 200
+
+# The paths that differ from run to run, and what stands for each in a test's name.
+folders_of_this_run = {}
 
 
 def passed(tests=()):
@@ -183,21 +189,35 @@ def require_body_to_run(test):
     test._callTestMethod = call_and_check
 
 
+def by_portable_name(named_tests):
+    """Gives each test a name of its own, which is the same in every copy and fits in an argument.
+
+    A test that's made from data may have anything in its name, such as a file's full path.
+    """
+    tests = {}
+    for name, test in named_tests:
+        for folder, stand_in in folders_of_this_run.items():
+            name = name.replace(folder, stand_in)
+        name = "".join(char if char.isprintable() else ascii(char)[1:-1] for char in name)
+        if len(name) > MAX_NAME_LENGTH:
+            name = f"{name[:MAX_NAME_LENGTH]}...{crc32(name.encode()):08x}"
+        while name in tests:
+            name += "'"
+        tests[name] = test
+    return tests
+
+
 def tests_in(path):
     module = import_test_file(path)
     # A package's load_tests may search its folder, but those files are each asked for their own.
     pattern = "no other file" if hasattr(module, "__path__") else None
-    tests = {}
     for test in flatten(unittest.defaultTestLoader.loadTestsFromModule(module, pattern=pattern)):
         name = test.id()
         if name.startswith(module.__name__ + "."):
             name = name[len(module.__name__) + 1 :]
-        while name in tests:
-            name += "'"
-        tests[name] = test
+        yield name, test
     for name, run in plain_tests(module):
-        tests[name] = unittest.FunctionTestCase(lambda run=run: run())
-    return tests
+        yield name, unittest.FunctionTestCase(lambda run=run: run())
 
 
 class Result(unittest.TestResult):
@@ -233,7 +253,7 @@ class Result(unittest.TestResult):
 
 
 def with_unittest(path, name):
-    tests = tests_in(path)
+    tests = by_portable_name(tests_in(path))
     if name is None:
         return passed(tests)
     if name not in tests:
@@ -254,16 +274,16 @@ class PytestPlugin:
         self.answer = skipped()
 
     @staticmethod
-    def name_of(item):
-        return item.nodeid.partition("::")[2]
+    def by_name(items):
+        return by_portable_name((item.nodeid.partition("::")[2], item) for item in items)
 
     def pytest_collection_modifyitems(self, items):
         if self.name is not None:
-            items[:] = [item for item in items if self.name_of(item) == self.name]
+            items[:] = [item for name, item in self.by_name(items).items() if name == self.name]
 
     def pytest_collection_finish(self, session):
         if self.name is None and self.answer == skipped():
-            self.answer = passed(map(self.name_of, session.items))
+            self.answer = passed(self.by_name(session.items))
 
     def pytest_collectreport(self, report):
         if report.failed:
@@ -309,6 +329,7 @@ def main():
     if options.trace:
         os.environ["BREAK_IT_TRACE"] = os.path.realpath(options.trace)
     os.environ["TMPDIR"] = os.path.realpath(options.scratch)
+    folders_of_this_run.update({copy: ".", os.environ["TMPDIR"]: "$TMPDIR"})
     enter_copy(copy, options.original)
     break_it_watch.start()
 
