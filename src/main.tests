@@ -1,5 +1,5 @@
 // These tests run the real main on a simulated machine. The scripts in test/ use a real Python.
-import server/scenarios { CommandResult, run_command }
+import server/scenarios { CommandResult, check_concurrent, run_command }
 
 fn with_tool(scene: fn()) {
   files: List<(Str, [u8])> = [
@@ -38,4 +38,8 @@ test "if no test passes, it says why and calls nothing unnoticed" with scenarios
     expect result.stdout.ends_with("0 caught, 0 unnoticed, 1 reached by no reliable test.\n")
     expect result.stderr.ends_with("no test passes on the unchanged code\n")
   })
+}
+
+test "a command isn't upset by another that starts and ends at any point of it" with scenarios {
+  with_tool(() => check_concurrent("client", "client"))
 }
