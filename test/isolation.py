@@ -1,8 +1,10 @@
 #!/usr/bin/env python3
 """Runs can't affect the original or each other. The harness checks the original after each test."""
 import sys
+import tempfile
 import unittest
 import venv
+from pathlib import Path
 
 sys.dont_write_bytecode = True
 from harness import Case
@@ -111,6 +113,22 @@ class Isolation(Case):
         self.write("app.py", "import os\nready = True\nready or os._exit(os.EX_OK)")
         self.write("test_app.py", "import app\ndef test_nothing(): pass")
         self.assertIn("2 changes: 2 caught", self.report(exit_code=0))
+
+    def test_a_socket_fits_in_the_temporary_folder(self):
+        """A socket's path has at most 107 bytes, so little of that may go on our own folders."""
+        short = tempfile.TemporaryDirectory(dir="/tmp")
+        self.addCleanup(short.cleanup)
+        self.temp = Path(short.name)
+        self.write("app.py", "x = 1")
+        self.write("test_app.py", f"""
+            import app, multiprocessing, tempfile
+            def test_shares():
+                with multiprocessing.Manager() as manager:
+                    assert manager.Value("i", app.x).value == 1
+            def test_has_room():
+                assert len(tempfile.gettempdir()) - len("{self.temp}") <= 60
+            """)
+        self.assertIn("2 tests: 2 reliable.", self.report(exit_code=0))
 
 
 unittest.main()
