@@ -1,5 +1,6 @@
 // Writes a copy of the project for one run of one test. No copy is used twice, so nothing that a
 // test leaves behind can reach another trial.
+import backoff
 import file_changes
 import file_details
 import io
@@ -13,18 +14,29 @@ pub fn home() -> Path { "{io.temp_folder()}/break-it" }
 
 // Lends `work` a folder of this command's own, inside `home`, which other commands may be using.
 pub fn with_work_folder<T: Owned, E>(work: fn(Path) -> T fails E | io.Error) -> T {
-  io.make_private_folders(home(), durable: false)
-  result = with_folder_in(home(), work) catch e {
-    remove_home_if_unused()
+  // Another command may remove `home` while that's still empty.
+  folder = backoff.retry_any_failure(() => make_work_folder(), first_delay: 10ms)
+  result = work(folder) catch e {
+    remove_work_folder(folder)
     fail e
   }
 
-  remove_home_if_unused()
+  remove_work_folder(folder)
   result
 }
 
-fn remove_home_if_unused() {
-  _ = as_cleanup(() => io.remove_folder_if_empty(home(), durable: false))
+// The name is short, since tests make sockets below it, whose paths have at most 107 bytes.
+fn make_work_folder() -> Path {
+  folder: Path = "{home()}/{Random.below(36.pow(6)).to_radix(36, 6)}"
+  for path in [home(), folder] { io.make_private_folders(path, durable: false) }
+  folder
+}
+
+// Each run has removed its own folder by now, or has logged why it couldn't.
+fn remove_work_folder(folder: Path) {
+  as_cleanup(() => {
+    for path in [folder, home()] { _ = io.remove_folder_if_empty(path, durable: false) }
+  })
 }
 
 // The new folder is removed afterward, even if the task is canceled.

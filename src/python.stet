@@ -74,7 +74,7 @@ fn Python.ask_in(self, folder: Path, request: Request, limit: Duration) -> Reply
   }
 
   top = io.Folder.open_to_edit(folder)
-  for name in ["helpers", "scratch", @copy_name()] { top.make_folders(name, durable: false) }
+  for name in ["helpers", "tmp", @copy_name()] { top.make_folders(name, durable: false) }
   for (name, bytes) in helpers { top.save("helpers/{name}", bytes, durable: false) }
   change = if request is :run(_, planted) { planted } else { none }
   copies.fill(top.subfolder(@copy_name()), @project, change)
@@ -104,7 +104,7 @@ fn Python.arguments(self, folder: Str, request: Request) -> List<Text> {
     "{folder}/helpers/break_it_runner.py",
     "--copy={folder}/{@copy_name()}",
     "--original={@original}",
-    "--scratch={folder}/scratch",
+    "--scratch={folder}/tmp",
     "--answer={folder}/answer",
   ]
 
