@@ -47,6 +47,16 @@ class Stopping(Case):
         self.assertIn("test_app.py: test_waits: it took too long", report)
         self.assert_nothing_is_running()
 
+    def test_a_test_that_is_only_slow_under_the_trace_is_reliable(self):
+        self.write("app.py", "x = 1")
+        self.write("test_app.py", """
+            import app, sys, time
+            def test_works_hard():
+                time.sleep(4 if sys.gettrace() else 0.2)
+                assert app.x == 1
+            """)
+        self.assertIn("1 change: 1 caught", self.report("--test-time=3s", exit_code=0))
+
     def test_time_runs_out_before_the_tests_are_known(self):
         self.write_test_that_hangs("True")
         started = time.monotonic()
