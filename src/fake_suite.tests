@@ -17,6 +17,8 @@ pub data FakeTest {
   // With a change on one of these lines, it fails only in its first run.
   wavers_on: List<Size> = [],
   takes: Duration = 1s,
+  // How many times as long it takes when it's traced.
+  slowdown: Int = 1,
 }
 
 pub data Run { test: Text, change: Size?, outcome: Outcome }
@@ -41,9 +43,10 @@ pub FakeSuite is Suite {
 
     test = copy (@tests.first_where(each => each.name == name) else panic("no such test"))
     earlier = @runs.filter(run => run.test == name)
+    takes = if request is :trace(_) { test.takes * test.slowdown } else { test.takes }
     outcome: Outcome = if earlier.size >= test.good_runs or test.flukes.has(earlier.size) {
       :failed("flaky")
-    } else if test.takes > limit or (change is some(line) and test.loops_on.has(line)) {
+    } else if takes > limit or (change is some(line) and test.loops_on.has(line)) {
       :timed_out
     } else if change is some(line) and test.catches.has(line) {
       :failed("caught")
@@ -56,7 +59,7 @@ pub FakeSuite is Suite {
     }
 
     @runs.push(Run { test: name, change, outcome })
-    took = if outcome is :timed_out { limit } else { test.takes }
+    took = if outcome is :timed_out { limit } else { takes }
     Sim.delay(took.ms())
     lines = Set.of(test.reaches.map(number => Line { file: 0, number }))
     :replied(Reply { outcome, took, lines })

@@ -36,3 +36,13 @@ test "a test that can't be started stops the survey" {
   Suite.ask.answer_next(:failed(:broken("no Python")))
   expect survey(2) fails Trouble.broken("no Python")
 }
+
+type Slowdown = Int where 1 <= it <= 50
+
+test "a steady test is reliable exactly if it ends in time when it isn't traced" (
+  seconds: u8,
+  slowdown: Slowdown,
+) {
+  Suite.tests = [FakeTest { name: "a", reaches: [1], takes: 1s * Int(seconds), slowdown }]
+  expect survey(1).ledger.judges(1).is_empty() == (seconds > 60)
+}
