@@ -37,7 +37,7 @@ Ctrl-C stops it early, with a report.
 | `--tests GLOB` | The files that hold tests. It can be repeated | `test_*.py`, `*_test.py`, `tests.py` |
 | `--python PROGRAM` | The interpreter, such as `client/.venv/bin/python` | `python3` |
 | `--pytest` | Runs the tests with pytest | unittest, and plain `test_` functions |
-| `--test-time` | How long a test may take on the unchanged code | `1m` |
+| `--test-time` | How long a test may take on the unchanged code. It gets longer while it's traced | `1m` |
 | `--memory` | How many megabytes a test's process may use | `4096` |
 
 ## How it works

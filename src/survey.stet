@@ -5,6 +5,9 @@ import ./ledger { Ledger, Outcome, Test, TestName }
 import ./messages
 import ./suite { Trouble }
 
+// Code that does nothing but call functions has been seen to take 24 times as long.
+const max_trace_slowdown = 50
+
 // A file whose tests couldn't even be listed.
 pub data UnloadedFile { path: Text, outcome: Outcome }
 
@@ -78,7 +81,7 @@ pub fn run(files: [Text], changes: [Change], jobs: Int, limit: Duration) -> Surv
   Survey { ledger: Ledger.new(tests.filter_map(test => test), has_every_test), unloaded }
 }
 
-// The second run finds tests that only pass sometimes, and gives a time that tracing hasn't slowed.
+// Only the first run is timed, since the second is slowed by its trace.
 fn measure(name: TestName, changes: [Change], limit: Duration) -> Test {
   claim if succeeds { result.name == name }
 
@@ -101,14 +104,14 @@ fn measure(name: TestName, changes: [Change], limit: Duration) -> Test {
     every suite.ask(_, _) returned reply { reply.outcome is :passed }
   }
 
-  traced = suite.ask(:trace(name), limit)
-  if traced.outcome is not :passed {
-    return Test { name, unchanged: traced.outcome, took: traced.took, reaches: Set() }
+  plain = suite.ask(:run(name, none), limit)
+  if plain.outcome is not :passed {
+    return Test { name, unchanged: plain.outcome, took: plain.took, reaches: Set() }
   }
 
-  plain = suite.ask(:run(name, none), limit)
+  traced = suite.ask(:trace(name), limit + plain.took * max_trace_slowdown)
   reaches = ledger.changes_reached(changes, traced.lines)
-  Test { name, unchanged: plain.outcome, took: plain.took, reaches }
+  Test { name, unchanged: traced.outcome, took: plain.took, reaches }
 }
 
 fn unless_interrupted<T: Owned>(work: fn() -> T fails Trouble) -> T? {
