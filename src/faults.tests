@@ -54,6 +54,7 @@ test "what only looks like an operator is left alone" {
     "f(); g()",
     "while line := read():",
     `if __name__ == "__main__":`,
+    `if (__name__ == "__main__"):`,
   )
   expect planted(source) == []
 }
