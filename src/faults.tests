@@ -59,6 +59,24 @@ test "what only looks like an operator is left alone" {
   expect planted(source) == []
 }
 
+test "no spelling of a script's guard is changed" {
+  condition = each(
+    `__name__ == "__main__"`,
+    `'__main__' == __name__`,
+    `__name__ != u"__main__"`,
+    `__name__ in ("__main__", "builtins")`,
+    `sys.argv and __name__ == "__main__"`,
+  )
+  (before, after) =
+    each(("if ", ":"), ("elif (\n", "): run(1)"), ("if not ", ":"), ("is_run = ", ""))
+  expect planted(before + condition + after) == []
+}
+
+test "another use of a name is changed" {
+  expect planted(`if f.__name__ == "main":`) == [`if f.__name__ != "main":`]
+  expect planted(`x = name == "__main__"`) == [`x = name != "__main__"`]
+}
+
 test "an `in` after a loop's own is a comparison" {
   expect planted("x = [a for a in b if a in c]") == ["x = [a for a in b if a not in c]"]
 }
