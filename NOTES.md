@@ -50,7 +50,8 @@
 - Without `--pytest`, plain tests get `setup_method`, `teardown_module` and the like, but no fixtures.
 - In a test's name, the copy's path is shown as `.`, what can't be printed is escaped, and a long
   name is cut short.
-- `if __name__ == …` isn't changed, nor is anything inside a string.
+- `if __name__ …` isn't changed, nor is any statement that has both `__name__` and `__main__`, nor
+  anything inside a string.
 - Copies leave out version control, caches, `node_modules` and virtual environments. With a message,
   they leave out pipes, sockets, and links that don't lead to something in the project.
 - Imports look in the copy's top folder and its `src`, and in the copy's version of any folder of the

@@ -68,12 +68,17 @@ pub fn in_statement(source: [u8], statement: Statement) -> List<Fault> {
     depth: token.depth,
   })
 
-  // Reversing this test would run a script for real whenever it's imported.
-  if words.size > 1 and words[0].text == "if" and words[1].text == "__name__" { return [] }
+  if guards_script(words) { return [] }
 
   var found = in_tokens(words)
   if in_whole(words, found.is_empty()) is some(fault) { found.insert(0, fault) }
   found
+}
+
+// Reversing such a test would run a script for real whenever it's imported.
+fn guards_script(words: [Word]) -> Bool {
+  at = words.find_where(word => word.text == "__name__") else return false
+  (at == 1 and words[0].text == "if") or words.any(word => word.text.contains("__main__"))
 }
 
 fn replacing(first: Word, last: Word, replacement: Str) -> Fault {
