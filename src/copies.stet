@@ -6,6 +6,7 @@ import file_details
 import io
 import tasks
 import ./changes { Change }
+import ./messages
 import ./project { File, Link, Project }
 
 // The only place where this program may write. It isn't all of the temporary folder, since the
@@ -32,11 +33,14 @@ fn make_work_folder() -> Path {
   folder
 }
 
-// Each run has removed its own folder by now, or has logged why it couldn't.
+// A run that was interrupted may have had no time to remove its own folder.
 fn remove_work_folder(folder: Path) {
   as_cleanup(() => {
-    for path in [folder, home()] { _ = io.remove_folder_if_empty(path, durable: false) }
-  })
+    io.remove_tree(folder, durable: false)
+    _ = io.remove_folder_if_empty(home(), durable: false)
+  }) catch e {
+    messages.say("couldn't remove the copies: {e}")
+  }
 }
 
 // The new folder is removed afterward, even if the task is canceled.

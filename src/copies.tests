@@ -40,3 +40,8 @@ test "a full disk is a failure, and not a short file" {
   Fs.free_bytes = 5
   expect fill(top, sample(), none) fails io.Error { reason: :full, .. }
 }
+
+test "the work folder is removed, with whatever a run had no time to remove" {
+  with_work_folder(folder => io.make_folders("{folder}/run/copy"))
+  expect not io.exists(home())
+}
