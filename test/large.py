@@ -31,5 +31,16 @@ class Large(Case):
         self.assertEqual(report.count("«"), total - caught)
         self.assertIn("Never tried: time ran out", report)
 
+    def test_a_table_of_many_lines_does_not_hold_up_the_tests(self):
+        self.write("app.py", "x = 1")
+        self.write("table.py", "ROWS = [\n" + "    (1, 2),\n" * 50_000 + "]\n")
+        tests = "".join(f"def test_{number}(): assert app.x == 1\n" for number in range(8))
+        self.write("test_app.py", "import app\n" + tests)
+
+        started = time.monotonic()
+        report = self.report("--time=20s", "--jobs=4", exit_code=1)
+        self.assertIn("8 reliable.\n100,001 changes: 1 caught", report)
+        self.assertLess(time.monotonic() - started, 20)
+
 
 unittest.main()
