@@ -1,4 +1,5 @@
-import ./changes { Line }
+import ./changes { Change, Line }
+import ./faults { Fault }
 
 fn test_reaching(reaches: [Size], take unchanged: Outcome = :passed) -> Test {
   Test { name: TestName { file: "t.py", name: "t" }, unchanged, took: 1s, reaches: Set.of(reaches) }
@@ -49,4 +50,18 @@ test "a test reaches a change by running any line of its statement, in its file"
   found = changes.in_file(1, "a = 1\nb = (\n  2)\nc = 3\n")
   lines = Set.of([Line { file: 0, number: 1 }, Line { file: 1, number: 2 }])
   expect changes_reached(found, lines).keys() == [1]
+}
+
+test "finding what a test reaches is quick, however long the statements are" {
+  count = 200_000
+  statement_size = each(1, 500, count)
+  fault = Fault { start: 0, end: 1, replacement: "" }
+  found = List.filled_by(count, line => {
+    first_line = line - line % statement_size
+    last_line = first_line + statement_size - 1
+    Change { file: 0, fault, function: "f", line, first_line, last_line }
+  })
+
+  lines = Set.of([Line { file: 0, number: count - 1 }])
+  expect changes_reached(found, lines).size == statement_size
 }
