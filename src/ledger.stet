@@ -68,10 +68,21 @@ pub fn changes_reached(changes: [Change], lines: Set<Line>) -> Set<Size> {
 
   var reached = Set<Size>()
   for index, change in changes {
-    if runs_statement(lines, change) { reached.add(index) }
+    // A table may have as many changes as lines, so those are looked at only once.
+    is_run = if index > 0 and is_in_same_statement(changes[index - 1], change) {
+      reached.has(index - 1)
+    } else {
+      runs_statement(lines, change)
+    }
+
+    if is_run { reached.add(index) }
   }
 
   reached
+}
+
+fn is_in_same_statement(a: Change, b: Change) -> Bool {
+  a.file == b.file and a.first_line == b.first_line and a.last_line == b.last_line
 }
 
 fn runs_statement(lines: Set<Line>, change: Change) -> Bool {
