@@ -115,6 +115,11 @@ class Reach(Case):
         report = self.report(exit_code=1)
         self.assertIn("2 reliable.\n1 change: 0 caught, 0 unnoticed, 1 reached by no", report)
 
+    def test_a_loop_that_has_no_condition_to_run(self):
+        self.write("app.py", "def answer():\n    while True:\n        return 42\n")
+        self.write("test_app.py", "import app\ndef test_value(): assert app.answer() == 42")
+        self.assertIn("2 changes: 2 caught", self.report(exit_code=0))
+
     def test_a_constant_in_a_long_statement_at_import(self):
         self.write("app.py", "SIZES = (\n    'small',\n    7,\n)\n")
         self.write("test_app.py", "from app import SIZES\ndef test_sizes(): assert 7 in SIZES")
