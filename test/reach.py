@@ -120,6 +120,25 @@ class Reach(Case):
         self.write("test_app.py", "import app\ndef test_value(): assert app.answer() == 42")
         self.assertIn("2 changes: 2 caught", self.report(exit_code=0))
 
+    def test_every_line_that_python_may_optimize_away(self):
+        """All of these lines run, in every version, so none may be listed as never tried."""
+        heads = [
+            "if True:", "if(1):", "while 1:", "while (True) :  # spin", "if not 0:", "if 2 > 1:",
+            "if False: pass\n  else:", "if 0: pass\n  elif 1:", "if __debug__:", "if 'a':",
+        ]
+        bodies = [f"  {head}\n    return x\n" for head in heads] + ["  assert True\n", "  1 + 1\n"]
+        for jump in "continue", "break":
+            loop, branch = "  for _ in 'a':\n", "if x is x.upper: y = x\n"
+            bodies.append(f"{loop}    if x:\n      {branch}      {jump}\n    y = x\n")
+            bodies.append(f"{loop}    {branch}    else: {jump}\n    y = x\n")
+        self.write("app.py", "".join(f"def f{at}(x):\n{body}" for at, body in enumerate(bodies)))
+        self.write("test_app.py", f"""
+            import app
+            def test_calls():
+                for at in range({len(bodies)}): getattr(app, f"f{{at}}")("x")
+            """)
+        self.assertNotIn("no reliable test", self.report(exit_code=1))
+
     def test_a_constant_in_a_long_statement_at_import(self):
         self.write("app.py", "SIZES = (\n    'small',\n    7,\n)\n")
         self.write("test_app.py", "from app import SIZES\ndef test_sizes(): assert 7 in SIZES")
