@@ -29,6 +29,8 @@
   reaching all of every file it loaded.
 - A test counts as reaching the whole project if it starts a program in a way that would hide a
   Python from the trace: with an environment that lacks ours, or with `-I`, `-E` or `-S`.
+- Before Python 3.10, the trace can't show a constant condition, a `break` or a `continue`. So there
+  each is reached by every test that loads its file.
 - Each test runs alone, so one that depends on an earlier test is set aside.
 - A test that's skipped, or is expected to fail, is set aside. If it's only skipped or missing once
   a change is made, it has neither passed nor caught it, and the change may be listed as undecided.

@@ -20,6 +20,7 @@ from break_it_paths import as_bytes, as_text, path_below, real_path
 __builtins__ = dict(vars(builtins))
 
 HELPERS = dirname(real_path(__file__))
+HAS_SILENT_LINES = sys.version_info < (3, 10)
 SETTINGS = {"BREAK_IT_COPY", "BREAK_IT_ORIGINAL", "BREAK_IT_TRACE"}
 
 # Python's audit events that start a program, with the positions of its command and its variables.
@@ -49,6 +50,27 @@ def may_be_unwatched(event, arguments):
 
 def is_short_options(word):
     return word.startswith("-") and word[1:].isalpha()
+
+
+def lines_that_may_be_silent(file):
+    """Before Python 3.10, a constant condition or a jump may run without showing in the trace."""
+    import ast
+
+    def is_constant(condition):
+        names = {node.id for node in ast.walk(condition) if isinstance(node, ast.Name)}
+        return names <= {"__debug__"}
+
+    try:
+        with open(file, "rb") as source:
+            tree = ast.parse(source.read())
+    except (OSError, SyntaxError, ValueError):
+        return []  # Code may be compiled under any name, such as a template's.
+    return [
+        node.lineno
+        for node in ast.walk(tree)
+        if isinstance(node, (ast.Break, ast.Continue))
+        or (isinstance(node, (ast.If, ast.While, ast.Assert)) and is_constant(node.test))
+    ]
 
 
 class Log:
@@ -107,6 +129,9 @@ def start(copy, log_path):
             path = path_of(arguments[0])
             if path:
                 log.note_loaded(path)
+            if path and HAS_SILENT_LINES:
+                for number in lines_that_may_be_silent(f"{copy}/{path}"):
+                    log.record(number, path)
         elif event == "sys.settrace" and gettrace() is on_call:
             log.note_lost_trace()  # A debugger, a coverage tool or a RecursionError is ending it.
         elif event in STARTING_EVENTS and may_be_unwatched(event, arguments):
