@@ -29,6 +29,8 @@ test "a string is one token, whatever is in it" {
     `f"{a:'>{width}} {b[1:2]}"`,
     `rf"\{a}\{{"`,
     `f"\N{EM DASH}"`,
+    "f'''\{a # it's\n}'''",
+    `f"{a:#x}"`,
   )
   expect split("x={string}+y") == "x = {string} + y"
 }
