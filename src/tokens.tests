@@ -62,3 +62,9 @@ test "the tokens of any input are in order, and inside it" (pieces: List<Piece>,
     }
   }
 }
+
+test "a comment is ignored wherever it may be, whatever is in it" (pieces: List<Piece>) {
+  (before, after) = each(("f(a", ")"), (`f'''{a`, `}'''`), (`f"{(a`, `)}"`), (`f"{a:{b`, `}}"`))
+  comment = pieces.filter(piece => piece != :newline).map(piece => piece.text).join("")
+  expect split("x = {before} #{comment}\n{after}+y").ends_with(" + y")
+}
