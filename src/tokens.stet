@@ -149,6 +149,7 @@ fn string_end(source: [u8], quote_at: Size, is_template: Bool) -> Size {
         if has_code and rest[0] == '{' { nestings.push(:code) }
         at += 1
       }
+      :code if rest[0] == '#' => at += rest.find_in(line_breaks) else rest.size
       :code => if string_opening(source, at) is some((inner_at, has_code)) {
         at = open_string(edit nestings, source, inner_at, has_code)
       } else {
