@@ -153,6 +153,9 @@ fn run(options: Options) -> u8 {
 }
 
 fn main() -> u8 {
+  // No failure is passed off as a success. Without `run`, it has only answered the likes of --help.
+  claim if succeeds and result == 0 { run never called or run returned 0 }
+
   options = cli.read<Options>("break-it") catch e { return cli.report(e) }
   run(options) catch e {
     messages.say(match e {

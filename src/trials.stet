@@ -173,6 +173,10 @@ fn try_test(pick: Pick, index: Size, change: Change) {
     }
   }
 
+  // No test gets credit for being hurried: with the change, it had all the time that it had
+  // without.
+  claim before Board.record(_, _, _) { suite.ask(:run(pick.name, change), pick.limit) returned _ }
+
   outcome = suite.ask(:run(pick.name, change), pick.limit).outcome
   if outcome.is_alarm() {
     control = run_unchanged(pick)
@@ -206,6 +210,7 @@ fn recheck(pick: Pick) {
 
 // Sets the test aside unless it passes.
 fn run_unchanged(pick: Pick) -> Reply {
+  claim before suite.ask(_, allowed) { allowed == pick.limit }
   claim before Board.record_unchanged(test, outcome) {
     test == pick.test and any suite.ask(request, _) returned reply {
       request == :run(pick.name, none) and reply.outcome == outcome
