@@ -57,7 +57,8 @@ class WithPytest(Case):
             def check(): assert app.x == 1
             globals()[f"test_x[{__file__}]"] = check
             """)
-        self.assertIn("1 caught", self.report("--pytest", exit_code=0, PYTHONPATH=str(self.outside)))
+        report = self.report("--pytest", exit_code=0, PYTHONPATH=str(self.outside))
+        self.assertIn("1 change: 1 caught", report)
 
 
 unittest.main()

@@ -6,7 +6,7 @@ import builtins
 import sys
 from os import F_OK, access, fspath, getcwd, readlink
 
-__builtins__ = dict(vars(builtins))
+__builtins__ = dict(vars(builtins))  # A mock of `open` or `isinstance` won't reach this copy.
 
 ENCODING = sys.getfilesystemencoding(), sys.getfilesystemencodeerrors()
 MAX_LINKS = 40  # Linux gives up on a path after this many.

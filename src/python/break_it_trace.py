@@ -17,7 +17,7 @@ from sys import gettrace
 
 from break_it_paths import as_bytes, as_text, path_below, real_path
 
-__builtins__ = dict(vars(builtins))
+__builtins__ = dict(vars(builtins))  # A mock of `open` or `isinstance` won't reach this copy.
 
 HELPERS = dirname(real_path(__file__))
 HAS_SILENT_LINES = sys.version_info < (3, 10)
@@ -38,18 +38,20 @@ def may_be_unwatched(event, arguments):
     given = None if variables_at is None else arguments[variables_at]
     given = environ if given is None else given
     variables = {as_text(name): as_text(value) for name, value in given.items()}
-    if not SETTINGS <= variables.keys() or HELPERS not in variables.get("PYTHONPATH", "").split(":"):
+    import_path = variables.get("PYTHONPATH", "").split(":")
+    if HELPERS not in import_path or not SETTINGS <= variables.keys():
         return True
 
     command = arguments[command_at]
     parts = [command] if isinstance(command, (str, bytes, PathLike)) else command
     line = " ".join(as_text(part) for part in parts)
-    flags = {letter for word in line.split() if is_short_options(word) for letter in word}
-    return "PYTHONPATH" in line or "env -" in line or ("python" in line and bool(flags & set("EIS")))
+    if "PYTHONPATH" in line or "env -" in line:
+        return True
+    return "python" in line and any(is_isolating_option(word) for word in line.split())
 
 
-def is_short_options(word):
-    return word.startswith("-") and word[1:].isalpha()
+def is_isolating_option(word):
+    return word.startswith("-") and word[1:].isalpha() and any(flag in word for flag in "EIS")
 
 
 def lines_that_may_be_silent(file):
@@ -90,7 +92,7 @@ class Log:
             self.note_lost_trace()
 
     def note_lost_trace(self):
-        """The test may then run any line of any file that it loads, even if the trace comes back."""
+        """The test may then run any line of any file it loads, even if the trace comes back."""
         self.is_trace_lost = True
         for path in list(self.unrecorded_files):
             self.record("*", path)

@@ -12,7 +12,7 @@ from break_it_paths import (
     as_text, exists, is_folder, is_within, join, path_below, real_entry, real_path,
 )
 
-__builtins__ = dict(vars(builtins))
+__builtins__ = dict(vars(builtins))  # A mock of `open` or `isinstance` won't reach this copy.
 
 WRITE_FLAGS = os.O_WRONLY | os.O_RDWR | os.O_CREAT | os.O_TRUNC
 DESCRIPTORS = "/proc/self/fd"
