@@ -10,6 +10,20 @@
 - **What if a test fails only some of the time with a change, and never without it?** That may be
   a real catch or a rare fluke, and no number of runs can tell. The test stays reliable and gets no
   credit, and unless another test catches the change, it's listed as undecided.
+- **Does "never touched" cover what a test does outside Python?** A shell command, a C extension,
+  SQL or an unwatched Python that names the original's full path can change it. Stopping those takes
+  a sandbox from the kernel, which not every machine allows, and which may upset honest tests.
+- **Does a test that only reads a file's text reach it?** We say no, or a linter would "catch" most
+  changes by their style. So a test that runs that text with `exec` isn't run against them either.
+- **Should all runs share one `PYTHONHASHSEED`?** They don't, so tests that are numbered from a set
+  swap names between runs, and can miss their changes. One seed would mend that, but would hide the
+  tests that only pass in some orders.
+- **Should an imported `test…` function be run without `--pytest`?** It is, as pytest would run it,
+  even if it's the client's own `test_connection`, which unittest wouldn't.
+- **Should there be a report if the command itself fails midway,** as on a full disk? Today it exits
+  with 2, and the results so far are lost.
+- **Is a `--tests` or `--only` pattern that matches nothing a mistake?** It's ignored if another
+  one matches.
 
 ## Rules that must always hold
 
@@ -31,10 +45,11 @@
   Python from the trace: with an environment that lacks ours, or with `-I`, `-E` or `-S`.
 - Before Python 3.10, the trace can't show a constant condition, a `break` or a `continue`. So there
   each is reached by every test that loads its file.
+- While it's traced, a test gets `--test-time` plus 50 times what it took without the trace.
 - Each test runs alone, so one that depends on an earlier test is set aside.
 - A test that's skipped, or is expected to fail, is set aside. If it's only skipped or missing once
   a change is made, it has neither passed nor caught it, and the change may be listed as undecided.
-  Skipping a subtest doesn't skip the test.
+  Skipping its subtests, even all of them, doesn't skip a test.
 - A test whose body never runs, because it has a `yield` or nothing awaits it, is set aside. With
   `--pytest`, that's left to pytest.
 - A change with only some of its tests run when time is up is listed as unfinished. A run that the
@@ -49,7 +64,8 @@
   folders called `test` or `tests`.
 - A `test…` function or a `Test…` class that a test file imports is one of its tests, as it is for
   pytest, unless its `__test__` is false. So is a `Test…` class inside another.
-- Without `--pytest`, plain tests get `setup_method`, `teardown_module` and the like, but no fixtures.
+- Without `--pytest`, plain tests get `setup_method`, `teardown_module` and the like, but no
+  fixtures and no `conftest.py`.
 - In a test's name, the copy's path is shown as `.`, what can't be printed is escaped, and a long
   name is cut short.
 - `if __name__ …` isn't changed, nor is any statement that has both `__name__` and `__main__`, nor
@@ -63,3 +79,6 @@
 - `--time` starts once the project has been read. After a signal, the command reports and then ends
   by that signal.
 - The folder `break-it` is private, so two users who run the command at once need different TMPDIRs.
+  If the command is killed outright, its copies stay there.
+- A test's own TMPDIR is about 60 bytes longer than the command's. If that one has more than 16,
+  the sockets of `multiprocessing` may not fit.

@@ -42,8 +42,8 @@ Ctrl-C stops it early, with a report.
 
 ## How it works
 
-1. Each test runs twice on the unchanged code, which shows the lines that it reaches and how long it
-   takes. A test that doesn't pass both times is set aside.
+1. Each test runs twice on the unchanged code, which shows how long it takes and the lines that it
+   reaches. A test that doesn't pass both times is set aside.
 2. Changes are tried several at once, with the time shared evenly among functions. A change reverses
    a comparison or moves its boundary, swaps an operator, adds 1 to an integer, flips a Boolean or a
    condition, swaps `break` and `continue`, returns `None`, or drops a call or a `raise`.
@@ -73,6 +73,7 @@ Every run gets a new process and a new copy of the project. Copying 2,700 files 
 - *Trials.* The test that's picked for a change is reliable, reaches it, and has no result for it
   yet. A result is recorded for the test that ran and the change that it ran with. A failure is
   only recorded if the test failed in all three runs with the change, and passed again without it.
+  The first of the three had as much time as the run without it.
 - *Finishing.* If the command gets as far as a report, no change is left unfinished or untried for
   lack of time unless a run was interrupted.
 - *Copies.* A run's process starts only once its copy is filled, with the change that was asked for.
@@ -91,7 +92,8 @@ temporary folder, and it refuses a project that contains that folder.
   that record is proved to change nothing else.
 - That only the deadline or a signal interrupts a run, that the command then stops, and that nothing
   is left running.
-- The order of the runs, the rechecks of step 6, and the report's text and counts.
+- The order of the runs, how long each may take, the rechecks of step 6, and the report's text and
+  counts.
 
 It has been tried with Python 3.8 to 3.13. `--pytest` has only met a stand-in for pytest.
 
@@ -99,9 +101,14 @@ It has been tried with Python 3.8 to 3.13. `--pytest` has only met a stand-in fo
 
 - It isn't a sandbox. Tests run changed code with your rights, so keep them away from real data.
   Python code that would change the original is stopped, but a shell command, a C extension, SQL
-  that names a file, or a Python that's started with an empty environment isn't.
-- Lines that run in such a Python, or from source text that a test has copied elsewhere, aren't
-  seen as reached.
+  that names a file, or an unwatched Python isn't.
+- A Python is unwatched if it's started without our `PYTHONPATH` and variables, or with `-I`, `-E`
+  or `-S`. A test that does that itself is run against every change. But if a script does it for
+  the test, the lines that it runs aren't seen, so their changes may wrongly be called unnoticed.
+- Nor are lines seen that run from source text which a test has read or copied elsewhere, or in a
+  thread that a C library started.
+- Tracing is slow, so a test that checks its own speed may be set aside.
 - A flaky test can still get credit if it fails three times with one change, and never without it.
-  For one that fails one time in ten, that's less than once in 1,000 changes.
+  For one that fails one time in ten, that's less than once in 1,000 changes, and for one that fails
+  half the time, about once in 100 commands.
 - Some changes make no difference to what the code does, so no test could catch them.
