@@ -10,9 +10,6 @@
 - **What if a test fails only some of the time with a change, and never without it?** That may be
   a real catch or a rare fluke, and no number of runs can tell. The test stays reliable and gets no
   credit, and unless another test catches the change, it's listed as undecided.
-- **Does "never touched" cover what a test does outside Python?** A shell command, a C extension,
-  SQL or an unwatched Python that names the original's full path can change it. Stopping those takes
-  a sandbox from the kernel, which not every machine allows, and which may upset honest tests.
 - **Does a test that only reads a file's text reach it?** We say no, or a linter would "catch" most
   changes by their style. So a test that runs that text with `exec` isn't run against them either.
 - **Should all runs share one `PYTHONHASHSEED`?** They don't, so tests that are numbered from a set
@@ -27,7 +24,7 @@
 
 ## Rules that must always hold
 
-1. My client's files are never touched.
+1. My client's files are never touched, or I'm warned beforehand that this machine can't ensure it.
 2. Each trial contains exactly one change.
 3. A change is called unnoticed only after every reliable test that reaches its line has passed.
 4. A test that fails on the unchanged code never gets credit for catching anything.
@@ -74,6 +71,11 @@
   they leave out pipes, sockets, and links that don't lead to something in the project.
 - Imports look in the copy's top folder and its `src`, and in the copy's version of any folder of the
   project that's on Python's path. A test that still runs the original code is set aside.
+- A program that tries to change the original is told that it's read-only. That covers modes, owners,
+  times and attributes too, making a hard link to one of its files, writing through a hard link that
+  was already there, and renaming a folder above it.
+- Inside the fence, a program can't hide its memory with `PR_SET_DUMPABLE`: the call does nothing.
+  io_uring, and system calls that are newer than Linux 6.17, look as if the kernel lacked them.
 - Python doesn't say which folder an `os.open` starts from. So writing to a relative path is stopped
   if it would lead into the original from any folder that the test has open.
 - `--time` starts once the project has been read. After a signal, the command reports and then ends

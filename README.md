@@ -60,6 +60,12 @@ Ctrl-C stops it early, with a report.
 Every run gets a new process and a new copy of the project. Copying 2,700 files (47 MB) took about
 0.15 s, on one core, so point the command at no more than the tests need.
 
+Each run is also *fenced*: the kernel holds up every system call that may change a file, whichever of
+the test's programs makes it, and the call fails if it would change the original. That takes no
+special rights, and adds about 15 ms to a run and 0.06 ms to each such call. It needs seccomp's
+notifications (Linux 5.5), a 64-bit Python with `ctypes`, and x86-64 or ARM64. Where it doesn't work,
+the command says so before any test runs, and only stops what a watched Python would write itself.
+
 ## What's proved, and what isn't
 
 **Proved**
@@ -78,6 +84,7 @@ Every run gets a new process and a new copy of the project. Copying 2,700 files 
   lack of time unless a run was interrupted.
 - *Copies.* A run's process starts only once its copy is filled, with the change that was asked for.
   Each file has the bytes that were read, apart from that change, and no file is left out.
+- *The fence.* Every run is told to put up the fence, unless you've been warned that there's none.
 - *The report.* Each change that wasn't caught is entered once, in the section for its verdict and
   under its own function. The command exits with 0 only if every change was caught.
 
@@ -86,7 +93,7 @@ temporary folder, and it refuses a project that contains that folder.
 
 **Only tested,** which is where the proofs stop:
 - All that runs in Python: finding a file's tests, seeing which lines one reaches and whether it
-  passed, and stopping it from changing the original. Reading its trace and answer back is too.
+  passed, and the fence itself. Reading its trace and answer back is too.
 - Finding the changes and the test files, and that a copy is made in the folder where its test runs.
 - That the trials, as they run at once, keep one record that starts as the survey's. Each update to
   that record is proved to change nothing else.
@@ -95,13 +102,16 @@ temporary folder, and it refuses a project that contains that folder.
 - The order of the runs, how long each may take, the rechecks of step 6, and the report's text and
   counts.
 
-It has been tried with Python 3.8 to 3.13. `--pytest` has only met a stand-in for pytest.
+It has been tried with Python 3.8 to 3.13, and only on x86-64. `--pytest` has only met a stand-in for pytest.
 
 ## What it can't see
 
 - It isn't a sandbox. Tests run changed code with your rights, so keep them away from real data.
-  Python code that would change the original is stopped, but a shell command, a C extension, SQL
-  that names a file, or an unwatched Python isn't.
+- The fence stops accidents, and not a test that sets out to defeat it. It doesn't cover what a server
+  that's already running does for a test, such as Docker or a database, nor a path that leads to the
+  original only through another mount, a `chroot` or a disk that ignores case.
+- Inside the fence, `sudo` and 32-bit programs don't work, and a signal's handler may interrupt a
+  call that changes a file, as it can on a network disk. A test that fails for that is set aside.
 - A Python is unwatched if it's started without our `PYTHONPATH` and variables, or with `-I`, `-E`
   or `-S`. A test that does that itself is run against every change. But if a script does it for
   the test, the lines that it runs aren't seen, so their changes may wrongly be called unnoticed.

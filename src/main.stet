@@ -57,6 +57,24 @@ fn read_patterns(texts: [Text]) -> List<glob.Pattern> {
   })
 }
 
+// If the check is interrupted, so is all that follows, and there's nothing to warn of.
+fn can_fence(runner: Python, limit: Duration) -> Bool {
+  obstacle = runner.try_fence(limit) catch e {
+    if tasks.is_canceled() { return true }
+    fail e
+  }
+
+  if obstacle is some(reason) { warn_of_no_fence(reason) }
+  obstacle is none
+}
+
+fn warn_of_no_fence(reason: Str) {
+  messages.say(
+    "this machine can't protect the original from all that a test starts, such as a shell "
+      + "command, so only Python's own writes are stopped ({reason})"
+  )
+}
+
 fn investigate(options: Options) -> Results {
   // An index means the same change in the survey, the trials and the report.
   claim before trials.run(tried, ledger, _) {
@@ -87,6 +105,9 @@ fn investigate(options: Options) -> Results {
     any Selection.changes(_, searched) returned _ { searched == runner.project }
   }
 
+  // No test is run without the fence unless the user has been warned.
+  claim before Python.ask_in(runner, _, _, _) { runner.is_fenced or warn_of_no_fence called }
+
   selection = Selection { only: read_patterns(options.only), tests: read_patterns(options.tests) }
   root = options.project.path()
   if io.is_within(copies.home(), root) {
@@ -109,7 +130,7 @@ fn investigate(options: Options) -> Results {
 
   jobs = options.jobs else cores.count()
   copies.with_work_folder(work_folder => {
-    runner = Python {
+    var runner = Python {
       interpreter: options.python?.setting() else "python3",
       uses_pytest: options.pytest,
       work_folder,
@@ -118,13 +139,14 @@ fn investigate(options: Options) -> Results {
       max_memory: options.memory << 20,
     }
 
-    with Suite = runner {
-      tasks.limit_waits(options.time, () => {
+    tasks.limit_waits(options.time, () => {
+      runner.is_fenced = can_fence(runner, options.test_time)
+      with Suite = runner {
         surveyed = survey.run(files, changes, jobs, options.test_time)
         ledger = trials.run(changes, surveyed.ledger, jobs)
         Results { project: client, changes, ledger, unloaded: surveyed.unloaded }
-      })
-    }
+      }
+    })
   })
 }
 

@@ -40,6 +40,14 @@ test "if no test passes, it says why and calls nothing unnoticed" with scenarios
   })
 }
 
+test "if the fence can't be shown to work, it says so first" with scenarios {
+  with_tool(() => {
+    first = copy run_command("client").stderr.lines()[0]
+    expect first.starts_with("break-it: this machine can't protect the original")
+    expect first.ends_with("(it exited early, with code 7)")
+  })
+}
+
 test "a command isn't upset by another that starts and ends at any point of it" with scenarios {
   with_tool(() => check_concurrent("client", "client"))
 }

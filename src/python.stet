@@ -23,6 +23,8 @@ pub data Python {
   original: Text,
   // For each process. A loop that never ends may also fill the memory before it's stopped.
   max_memory: Int,
+  // Whether the kernel keeps each run from changing the original. A run that can't have that fails.
+  is_fenced: Bool = true,
 }
 
 // What python/break_it_runner.py writes.
@@ -44,6 +46,21 @@ pub Python is Suite {
         io.Error(cause) => if tasks.is_canceled() { :interrupted } else { :broken("{cause}") }
       })
     }
+  }
+}
+
+// Returns why this machine can't fence the runs in, or none if it can.
+pub fn Python.try_fence(self, limit: Duration) -> Text? {
+  outcome = copies.with_folder_in(@work_folder, folder => {
+    top = set_up(folder)
+    ending = @run_process(runner_arguments(exec.path_argument(folder)) + ["--try-fence"], limit)
+    outcome_of(ending, read_answer(top))
+  })
+
+  match outcome {
+    :passed => none
+    :failed(reason) => reason
+    else => "trying it took too long"
   }
 }
 
@@ -73,9 +90,8 @@ fn Python.ask_in(self, folder: Path, request: Request, limit: Duration) -> Reply
     }) and any parse_trace(_, _) returned lines { identical(lines, result.lines) }
   }
 
-  top = io.Folder.open_to_edit(folder)
-  for name in ["helpers", "tmp", @copy_name()] { top.make_folders(name, durable: false) }
-  for (name, bytes) in helpers { top.save("helpers/{name}", bytes, durable: false) }
+  top = set_up(folder)
+  top.make_folders(@copy_name(), durable: false)
   change = if request is :run(_, planted) { planted } else { none }
   copies.fill(top.subfolder(@copy_name()), @project, change)
 
@@ -83,10 +99,27 @@ fn Python.ask_in(self, folder: Path, request: Request, limit: Duration) -> Reply
   ending = @run_process(@arguments(exec.path_argument(folder), request), limit)
   took = Clock.monotonic() - started
 
-  answer = json.try_decode<Answer>(read_if_written(top, "answer").utf8_lossy())
+  answer = read_answer(top)
   outcome = outcome_of(ending, answer)
   names = if outcome is :passed and answer is some(given) { given.tests } else { [] }
   Reply { outcome, took, names, lines: parse_trace(@project, read_if_written(top, "trace")) }
+}
+
+// Gives a run's folder what the runner needs.
+fn set_up(folder: Path) -> io.Folder {
+  top = io.Folder.open_to_edit(folder)
+  for name in ["helpers", "tmp"] { top.make_folders(name, durable: false) }
+  for (name, bytes) in helpers { top.save("helpers/{name}", bytes, durable: false) }
+  top
+}
+
+fn runner_arguments(folder: Str) -> List<Text> {
+  [
+    "-B",
+    "{folder}/helpers/break_it_runner.py",
+    "--scratch={folder}/tmp",
+    "--answer={folder}/answer",
+  ]
 }
 
 // The copy keeps the original's name, since the top folder may itself be a package.
@@ -99,15 +132,11 @@ fn Python.arguments(self, folder: Str, request: Request) -> List<Text> {
       result.has("--file={test.file}") and result.has("--test={test.name}")
   }
 
-  var arguments: List<Text> = [
-    "-B",
-    "{folder}/helpers/break_it_runner.py",
-    "--copy={folder}/{@copy_name()}",
-    "--original={@original}",
-    "--scratch={folder}/tmp",
-    "--answer={folder}/answer",
-  ]
+  claim result.has("--original={@original}") and (result.has("--fence") or not @is_fenced)
 
+  var arguments = runner_arguments(folder)
+  arguments.append(["--copy={folder}/{@copy_name()}", "--original={@original}"])
+  if @is_fenced { arguments.push("--fence") }
   if @uses_pytest { arguments.push("--pytest") }
   arguments.append(match request {
     :list(file) => ["--file={file}"]
@@ -148,6 +177,10 @@ fn memory_limit(wanted: Int) -> exec.ResourceLimit {
   }
 
   exec.ResourceLimit { resource: :heap, soft: bytes, hard: bytes }
+}
+
+fn read_answer(top: io.Folder) -> Answer? {
+  json.try_decode<Answer>(read_if_written(top, "answer").utf8_lossy())
 }
 
 fn read_if_written(top: io.Folder, name: Str) -> List<u8> {

@@ -40,7 +40,7 @@ def link_target(path):
         return None
 
 
-def real_path(path):
+def real_path(path, link_target=link_target):
     """Returns the full path, with no link in it. The file needn't exist."""
     resolved = "" if path.startswith("/") else getcwd().rstrip("/")
     names, links = path.split("/")[::-1], 0
@@ -59,10 +59,12 @@ def real_path(path):
     return resolved or "/"
 
 
-def real_entry(path):
+def real_entry(path, link_target=link_target):
     """Like `real_path`, but a link at the end isn't followed."""
     folder, slash, name = path.rpartition("/")
-    return real_path(path) if name in ("", ".", "..") else join(real_path(folder + slash), name)
+    if name in ("", ".", ".."):
+        return real_path(path, link_target)
+    return join(real_path(folder + slash, link_target), name)
 
 
 def is_within(folder, resolved):

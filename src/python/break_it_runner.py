@@ -314,13 +314,32 @@ def with_pytest(path, name):
     return failed(f"pytest exited with code {code}")
 
 
+def try_fence(scratch, answer_path):
+    with open(answer_path, "w") as file:  # A fence that half works may let nothing be opened.
+        try:
+            import break_it_fence
+
+            break_it_fence.try_out(os.path.realpath(scratch))
+            answer = passed()
+        except Exception as error:
+            answer = failed_with(error)
+        file.write(json.dumps(answer))
+
+
 def main():
     parser = argparse.ArgumentParser()
     for option in ("copy", "original", "scratch", "answer", "file", "test", "trace"):
         parser.add_argument("--" + option)
-    parser.add_argument("--pytest", action="store_true")
+    for flag in ("pytest", "fence", "try-fence"):
+        parser.add_argument("--" + flag, action="store_true")
     options = parser.parse_args()
     del sys.argv[1:]
+    if options.try_fence:
+        return try_fence(options.scratch, options.answer)
+    if options.fence:
+        import break_it_fence  # It needs ctypes, which not every Python has.
+
+        break_it_fence.enter(options.original)
 
     copy = os.path.realpath(options.copy)
     answer_path = os.path.realpath(options.answer)
