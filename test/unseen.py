@@ -102,7 +102,7 @@ class Unseen(Case):
             command = [sys.executable, "-B", "-c", "import app"]
             def test_plain(): subprocess.check_call(command)
             def test_more(): subprocess.check_call(command, env={**os.environ, "MORE": "1"})
-            def test_shell(): subprocess.check_call("ls -S", shell=True)
+            def test_other(): subprocess.check_call(["ls", "-S"])
             """)
         report = self.report(exit_code=1)
         self.assertIn("3 reliable.\n1 change: 0 caught, 0 unnoticed, 1 reached by no", report)
