@@ -2,6 +2,8 @@
 
 ## Open questions about the spec
 
+- **Is `perl run.pl` "a script that isn't Python", or "any other program"?** We say a script, which
+  costs only time. So Perl, Ruby, Node, PHP, Lua, Tcl and R reach everything if they're given a file.
 - **Which language is the client's code in?** The spec doesn't say. The command works on Python.
 - **Is a run that loops forever a catch?** We say yes, since nobody would overlook a test that
   hangs, provided that it hangs again, and that the same test ends in time on the unchanged code.
@@ -38,8 +40,10 @@
   a constant or a default argument is reached by every test that imports its module.
 - If something turns a test's trace off, even for a time or in one thread, the test counts as
   reaching all of every file it loaded.
-- A test counts as reaching the whole project if it starts a program in a way that would hide a
-  Python from the trace: with an environment that lacks ours, or with `-I`, `-E` or `-S`.
+- A test counts as reaching the whole project if it starts a shell, or a script that isn't Python,
+  whatever that runs. A shell is known by its name or its link's, and a script by its `#!` line.
+- So does a test that starts a program in a way that would hide a Python from the trace: with an
+  environment that lacks ours, or with `-I`, `-E` or `-S`, even in a script's `#!` line.
 - Before Python 3.10, the trace can't show a constant condition, a `break` or a `continue`. So there
   each is reached by every test that loads its file.
 - While it's traced, a test gets `--test-time` plus 50 times what it took without the trace.

@@ -113,8 +113,10 @@ It has been tried with Python 3.8 to 3.13, and only on x86-64. `--pytest` has on
 - Inside the fence, `sudo` and 32-bit programs don't work, and a signal's handler may interrupt a
   call that changes a file, as it can on a network disk. A test that fails for that is set aside.
 - A Python is unwatched if it's started without our `PYTHONPATH` and variables, or with `-I`, `-E`
-  or `-S`. A test that does that itself is run against every change. But if a script does it for
-  the test, the lines that it runs aren't seen, so their changes may wrongly be called unnoticed.
+  or `-S`. A test that does that itself is run against every change, and so is one that starts a
+  shell or a script that isn't Python. But if another program or a C extension does it for the test,
+  as in `make check` or `timeout 5 sh run.sh`, the lines that such a Python runs aren't seen, so
+  their changes may wrongly be called unnoticed.
 - Nor are lines seen that run from source text which a test has read or copied elsewhere, or in a
   thread that a C library started.
 - Tracing is slow, so a test that checks its own speed may be set aside.

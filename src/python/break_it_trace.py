@@ -11,47 +11,15 @@ import sys
 import threading
 
 # These are bound now, since a test may replace them with mocks.
-from os import O_APPEND, O_CREAT, O_WRONLY, PathLike, close, environ, open as open_descriptor, write
-from os.path import dirname
+from os import O_APPEND, O_CREAT, O_WRONLY, close, open as open_descriptor, write
 from sys import gettrace
 
-from break_it_paths import as_bytes, as_text, path_below, real_path
+from break_it_paths import as_bytes, path_below
+from break_it_programs import may_hide_lines
 
 __builtins__ = dict(vars(builtins))  # A mock of `open` or `isinstance` won't reach this copy.
 
-HELPERS = dirname(real_path(__file__))
 HAS_SILENT_LINES = sys.version_info < (3, 10)
-SETTINGS = {"BREAK_IT_COPY", "BREAK_IT_ORIGINAL", "BREAK_IT_TRACE"}
-
-# Python's audit events that start a program, with the positions of its command and its variables.
-STARTING_EVENTS = {
-    "os.exec": (1, 2),
-    "os.posix_spawn": (1, 2),
-    "os.system": (0, None),
-    "subprocess.Popen": (1, 3),
-}
-
-
-def may_be_unwatched(event, arguments):
-    """Whether a Python that this program is, or starts, might not load sitecustomize.py."""
-    command_at, variables_at = STARTING_EVENTS[event]
-    given = None if variables_at is None else arguments[variables_at]
-    given = environ if given is None else given
-    variables = {as_text(name): as_text(value) for name, value in given.items()}
-    import_path = variables.get("PYTHONPATH", "").split(":")
-    if HELPERS not in import_path or not SETTINGS <= variables.keys():
-        return True
-
-    command = arguments[command_at]
-    parts = [command] if isinstance(command, (str, bytes, PathLike)) else command
-    line = " ".join(as_text(part) for part in parts)
-    if "PYTHONPATH" in line or "env -" in line:
-        return True
-    return "python" in line and any(is_isolating_option(word) for word in line.split())
-
-
-def is_isolating_option(word):
-    return word.startswith("-") and word[1:].isalpha() and any(flag in word for flag in "EIS")
 
 
 def lines_that_may_be_silent(file):
@@ -136,7 +104,7 @@ def start(copy, log_path):
                     log.record(number, path)
         elif event == "sys.settrace" and gettrace() is on_call:
             log.note_lost_trace()  # A debugger, a coverage tool or a RecursionError is ending it.
-        elif event in STARTING_EVENTS and may_be_unwatched(event, arguments):
+        elif may_hide_lines(event, arguments):
             log.record("*", "")
 
     set_trace, set_threads_trace = sys.settrace, threading.settrace
