@@ -14,9 +14,6 @@
   credit, and unless another test catches the change, it's listed as undecided.
 - **Does a test that only reads a file's text reach it?** We say no, or a linter would "catch" most
   changes by their style. So a test that runs that text with `exec` isn't run against them either.
-- **Should all runs share one `PYTHONHASHSEED`?** They don't, so tests that are numbered from a set
-  swap names between runs, and can miss their changes. One seed would mend that, but would hide the
-  tests that only pass in some orders.
 - **Should an imported `test…` function be run without `--pytest`?** It is, as pytest would run it,
   even if it's the client's own `test_connection`, which unittest wouldn't.
 - **Should there be a report if the command itself fails midway,** as on a full disk? Today it exits
@@ -47,6 +44,7 @@
 - Before Python 3.10, the trace can't show a constant condition, a `break` or a `continue`. So there
   each is reached by every test that loads its file.
 - While it's traced, a test gets `--test-time` plus 50 times what it took without the trace.
+- A `PYTHONHASHSEED` that Python would refuse, such as -1 or one above 4294967295, counts as 0.
 - Each test runs alone, so one that depends on an earlier test is set aside.
 - A test that's skipped, or is expected to fail, is set aside. If it's only skipped or missing once
   a change is made, it has neither passed nor caught it, and the change may be listed as undecided.

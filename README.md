@@ -58,7 +58,8 @@ Ctrl-C stops it early, with a report.
    after 0.5 s plus twice the time of step 5.
 
 Every run gets a new process and a new copy of the project. Copying 2,700 files (47 MB) took about
-0.15 s, on one core, so point the command at no more than the tests need.
+0.15 s, on one core, so point the command at no more than the tests need. All runs share one hash
+seed: your `PYTHONHASHSEED` if it's a number, and otherwise 0.
 
 Each run is also *fenced*: the kernel holds up every system call that may change a file, whichever of
 the test's programs makes it, and the call fails if it would change the original. That takes no
@@ -119,6 +120,8 @@ It has been tried with Python 3.8 to 3.13, and only on x86-64. `--pytest` has on
   their changes may wrongly be called unnoticed.
 - Nor are lines seen that run from source text which a test has read or copied elsewhere, or in a
   thread that a C library started.
+- A test that only fails with another hash seed won't be set aside. And the seed doesn't fix the order
+  of a set of things that are hashed by their address, such as classes.
 - Tracing is slow, so a test that checks its own speed may be set aside.
 - A flaky test can still get credit if it fails three times with one change, and never without it.
   For one that fails one time in ten, that's less than once in 1,000 changes, and for one that fails

@@ -149,7 +149,12 @@ fn Python.arguments(self, folder: Str, request: Request) -> List<Text> {
 
 // Nothing that the process starts outlives this call.
 fn Python.run_process(self, arguments: [Text], limit: Duration) -> exec.StopResult {
-  options = exec.Start { group: :tree(0s), limits: [memory_limit(@max_memory)] }
+  options = exec.Start {
+    group: :tree(0s),
+    limits: [memory_limit(@max_memory)],
+    settings: [exec.EnvVar { name: "PYTHONHASHSEED", value: hash_seed() }],
+  }
+
   child = match exec.start(exec.any_program(@interpreter, arguments), options) {
     :started(started) => started
     :not_runnable => fail Trouble.broken("can't run {@interpreter}: it isn't a program")
@@ -167,6 +172,12 @@ fn Python.run_process(self, arguments: [Text], limit: Duration) -> exec.StopResu
   // The whole command's deadline also ends that wait, and mustn't be taken for an endless loop.
   if tasks.is_canceled() { fail Trouble.interrupted }
   ending
+}
+
+// All runs share one, since a test's name may depend on the order of a set. Python's is a u32.
+fn hash_seed() -> Setting {
+  given = Env.get("PYTHONHASHSEED") else return "0"
+  if given.to_int() is some(number) and u32.of(number) is not none { given } else { "0" }
 }
 
 // A lower limit that this program was started with still applies, since it can't be raised.
