@@ -5,6 +5,7 @@ fn with_tool(scene: fn()) {
   files: List<(Str, [u8])> = [
     ("client/a.py", "x = 1"),
     ("client/test_a.py", ""),
+    ("client/docs/fees.txt", "499"),
     ("untested/a.py", "x = 1"),
     ("tmp/keep", ""),
   ]
@@ -27,6 +28,15 @@ test "it refuses what it can't work on" with scenarios {
     for option in ["--jobs 0", "--test-time 0s", `--only {a`] {
       expect run_command("client {option}").exit_code == 2
     }
+  })
+}
+
+test "a pattern that matches no Python file is refused, even if another matches" with scenarios {
+  with_tool(() => {
+    expect run_command("client --tests test_a.py --tests tset_b.py")
+      == refusal("--tests tset_b.py matches no Python file in the project")
+    expect run_command("client --only a.py --only docs")
+      == refusal("--only docs matches no Python file in the project")
   })
 }
 

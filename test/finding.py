@@ -226,5 +226,15 @@ class Finding(Case):
         ))
         self.assertIn("14 tests: 14 reliable.\n14 changes: 14 caught", self.report(exit_code=0))
 
+    def test_patterns_may_overlap(self):
+        self.write("shop.py", "def fee():\n    return 499\n")
+        self.write("checks/a.py", "import shop\ndef test_smoke(): shop.fee()")
+        self.write("checks/b.py", "import shop\ndef test_fee(): assert shop.fee() == 499")
+        options = "--only shop.py --only s*.py --tests checks/ --tests checks/b.py".split()
+        self.assertEqual(
+            self.report(*options, exit_code=0),
+            "2 tests: 2 reliable.\n1 change: 1 caught, 0 unnoticed.\n",
+        )
+
 
 unittest.main()
