@@ -6,6 +6,8 @@ fn with_tool(scene: fn()) {
     ("client/a.py", "x = 1"),
     ("client/test_a.py", ""),
     ("client/docs/fees.txt", "499"),
+    ("client/lib/deep/b.py", ""),
+    ("client/node_modules/c.py", "x = 1"),
     ("untested/a.py", "x = 1"),
     ("tmp/keep", ""),
   ]
@@ -37,6 +39,35 @@ test "a pattern that matches no Python file is refused, even if another matches"
       == refusal("--tests tset_b.py matches no Python file in the project")
     expect run_command("client --only a.py --only docs")
       == refusal("--only docs matches no Python file in the project")
+  })
+}
+
+table Sample  | glob: Str       | matches: Bool {
+  code        | "a.py"          | true
+  test_file   | "test_*"        | true
+  folder      | "lib/"          | true
+  deep        | "**/b.py"       | true
+  mistyped    | "tset_a.py"     | false
+  part_name   | "li"            | false
+  text        | "docs/fees.txt" | false
+  text_folder | "docs/"         | false
+  not_copied  | "node_modules"  | false
+}
+
+data Given { is_only: Bool, sample: Sample }
+type Givens = List<Given> where it.size <= 5
+
+test "it names the first pattern that matches nothing, and no other" (givens: Givens)
+    with scenarios {
+  options =
+    givens.map(given => "--{if given.is_only { "only" } else { "tests" }} {given.sample.glob}")
+  with_tool(() => {
+    result = run_command("client {options.join(" ")}")
+    if givens.find_where(given => not given.sample.matches) is some(first) {
+      expect result == refusal("{options[first]} matches no Python file in the project")
+    } else {
+      expect not result.stderr.contains("matches no")
+    }
   })
 }
 
