@@ -18,8 +18,6 @@
   even if it's the client's own `test_connection`, which unittest wouldn't.
 - **Should there be a report if the command itself fails midway,** as on a full disk? Today it exits
   with 2, and the results so far are lost.
-- **Is a `--tests` or `--only` pattern that matches nothing a mistake?** It's ignored if another
-  one matches.
 
 ## Rules that must always hold
 

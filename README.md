@@ -40,6 +40,8 @@ Ctrl-C stops it early, with a report.
 | `--test-time` | How long a test may take on the unchanged code. It gets longer while it's traced | `1m` |
 | `--memory` | How many megabytes a test's process may use | `4096` |
 
+An `--only` or `--tests` pattern that matches no Python file in the project is refused.
+
 ## How it works
 
 1. Each test runs twice on the unchanged code, which shows how long it takes and the lines that it

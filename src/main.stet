@@ -9,7 +9,7 @@ import sockets
 import tasks
 import ./copies
 import ./messages
-import ./project
+import ./project { Project }
 import ./python { Python }
 import ./report { Results }
 import ./selection { Selection }
@@ -24,20 +24,23 @@ data Options {
   jobs: Jobs?,                // how many tests to run at once, by default one for each core
   test_time: TimeLimit = 1m,  // set aside a test that takes longer on the unchanged code
   memory: Megabytes = 4096,   // how many megabytes a test's process may use
-  only: List<Text>,           // change only the files or folders that match
-  tests: List<Text>,          // the files that hold tests, if they aren't test_*.py or *_test.py
-  pytest: Bool,               // run the tests with pytest, and not with unittest
-  python: cli.Setting?,       // the interpreter, such as a virtual environment's (default: python3)
+  filters: List<Filter>,
+  pytest: Bool,          // run the tests with pytest, and not with unittest
+  python: cli.Setting?,  // the interpreter, such as a virtual environment's (default: python3)
 }
 
 Options is cli.Cli {
   project as "PROJECT"
   time as "-t --time TIME"
   jobs as "-j --jobs N"
-  only as "--only GLOB"
-  tests as "--tests GLOB"
   python as "--python PROGRAM"
 }
+
+type Filter =
+  | only(Text)   // change only the files or folders that match
+  | tests(Text)  // the files that hold tests, if they aren't test_*.py or *_test.py
+
+Filter is cli.Cli { only as "--only GLOB", tests as "--tests GLOB" }
 
 type Jobs = Int where it >= 1
 type Megabytes = Int where 1 <= it <= Int.max_value() >> 20
@@ -49,12 +52,29 @@ const cleanup_time = 15s
 // Why the command couldn't do its work.
 data Refusal { message: Text }
 
-fn read_patterns(texts: [Text]) -> List<glob.Pattern> {
-  texts.map(text => {
-    glob.Pattern.read(text.trim_suffix("/"), glob.Options {}) catch e {
-      fail Refusal { message: "bad pattern {text}: {e}" }
+// A mistyped pattern would leave out tests or code, and nothing in the report would show it.
+fn select(filters: [Filter], client: Project) -> Selection {
+  var chosen = Selection {}
+  for filter in filters {
+    match filter {
+      :only(text) => chosen.only.push(read_pattern("--only", text, client))
+      :tests(text) => chosen.tests.push(read_pattern("--tests", text, client))
     }
-  })
+  }
+
+  chosen
+}
+
+fn read_pattern(option: Str, text: Str, client: Project) -> glob.Pattern {
+  pattern = glob.Pattern.read(text.trim_suffix("/"), glob.Options {}) catch e {
+    fail Refusal { message: "bad pattern {text}: {e}" }
+  }
+
+  if not selection.matches_python_file(pattern, client) {
+    fail Refusal { message: "{option} {text} matches no Python file in the project" }
+  }
+
+  pattern
 }
 
 // If the check is interrupted, so is all that follows, and there's nothing to warn of.
@@ -108,7 +128,6 @@ fn investigate(options: Options) -> Results {
   // No test is run without the fence unless the user has been warned.
   claim before Python.ask_in(runner, _, _, _) { runner.is_fenced or warn_of_no_fence called }
 
-  selection = Selection { only: read_patterns(options.only), tests: read_patterns(options.tests) }
   root = options.project.path()
   if io.is_within(copies.home(), root) {
     fail Refusal {
@@ -121,9 +140,10 @@ fn investigate(options: Options) -> Results {
     messages.say("left {path} out of the copies: it isn't a file in the project")
   }
 
-  changes = selection.changes(client)
+  chosen = select(options.filters, client)
+  changes = chosen.changes(client)
   if changes.is_empty() { fail Refusal { message: "found no Python code to change" } }
-  files = selection.test_files(client)
+  files = chosen.test_files(client)
   if files.is_empty() {
     fail Refusal { message: "found no test files, so name them with --tests" }
   }

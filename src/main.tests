@@ -24,7 +24,7 @@ test "it refuses what it can't work on" with scenarios {
   with_tool(() => {
     expect run_command("absent") == refusal(`"absent": no such file or folder`)
     expect run_command("untested") == refusal("found no test files, so name them with --tests")
-    expect run_command("client --only b.py") == refusal("found no Python code to change")
+    expect run_command("client --only test_a.py") == refusal("found no Python code to change")
     expect run_command("/")
       == refusal("the copies would be inside the project, so set TMPDIR to another folder")
     for option in ["--jobs 0", "--test-time 0s", `--only {a`] {

@@ -27,6 +27,17 @@ pub fn Selection.changes(self, project: Project) -> List<Change> {
   found
 }
 
+// A link counts too, since it may be a test file.
+pub fn matches_python_file(pattern: glob.Pattern, project: Project) -> Bool {
+  project.files.any(file => is_python_match(pattern, file.path)) or project.links.any(link => {
+    is_python_match(pattern, link.path) and project.files.any(file => file.path == link.target)
+  })
+}
+
+fn is_python_match(pattern: glob.Pattern, path: Str) -> Bool {
+  path.ends_with(".py") and matches_any([pattern], path)
+}
+
 // A link holds tests if a file with its name and its target's contents would.
 fn Selection.links_to_tests(self, project: Project) -> List<Link> {
   project.links.filter(link => {

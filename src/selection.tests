@@ -58,6 +58,8 @@ test "a link to tests is a test file, but a link to code doesn't stop it from be
   }
 
   expect Selection {}.test_files(project) == ["tests/test_app.py"]
+  expect matches_python_file(patterns("tests")[0], project)
+  expect not matches_python_file(patterns("test_folder.py")[0], project)
   selection = each(Selection {}, Selection { tests: patterns("tests") })
   expect selection.changes(project).map(change => change.file) == [0]
 }
