@@ -23,7 +23,12 @@ pub data FakeTest {
 
 pub data Run { test: Text, change: Size?, outcome: Outcome }
 
-pub shared type FakeSuite { pub tests: List<FakeTest>, pub runs: List<Run> = [] }
+pub shared type FakeSuite {
+  pub tests: List<FakeTest>,
+  pub runs: List<Run> = [],
+  // After this many runs, one can't be made.
+  pub breaks_after: Int? = none,
+}
 
 pub fn change_at(line: Size, function: Str = "f") -> Change {
   fault = Fault { start: line, end: line + 1, replacement: "" }
@@ -39,6 +44,11 @@ pub FakeSuite is Suite {
       :list(_) => return :replied(Reply { outcome: :failed("ImportError"), took: 0s })
       :trace(test) => (test.name, none)
       :run(test, planted) => (test.name, planted?.line)
+    }
+
+    if @breaks_after == @runs.size {
+      @breaks_after = none
+      return :failed(:broken("the disk is full"))
     }
 
     test = copy (@tests.first_where(each => each.name == name) else panic("no such test"))

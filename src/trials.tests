@@ -220,3 +220,25 @@ test "whatever the tests do, and in whatever order, the verdicts follow the spec
     for line, verdict in verdicts(4, 1 + Int(jobs) % 4) { expect_fair(line, verdict) }
   })
 }
+
+test "whichever run can't be made, the verdicts that were reached follow the spec" (
+  behaviors: Behaviors,
+  jobs: u8,
+  good_runs: u8,
+) {
+  Suite.tests = List.filled_by(behaviors.size, at => fake_test("test {at}", behaviors[at]))
+  changes = changes_on_lines(4)
+  before = surveyed(changes)
+  Suite.breaks_after = Suite.runs.size + Int(good_runs) % 24
+  simulate(only: [], () => {
+    ledger = run(changes, before, 1 + Int(jobs) % 4)
+    for line in 0..4 {
+      verdict = ledger.verdict(line)
+      if verdict is :unfinished | :untried {
+        expect Suite.breaks_after is none
+      } else {
+        expect_fair(line, verdict)
+      }
+    }
+  })
+}
