@@ -16,18 +16,18 @@
   changes by their style. So a test that runs that text with `exec` isn't run against them either.
 - **Should an imported `test…` function be run without `--pytest`?** It is, as pytest would run it,
   even if it's the client's own `test_connection`, which unittest wouldn't.
-- **Should there be a report if the command itself fails midway,** as on a full disk? Today it exits
-  with 2, and the results so far are lost.
 
 ## Rules that must always hold
 
 1. My client's files are never touched, or I'm warned beforehand that this machine can't ensure it.
 2. Each trial contains exactly one change.
-3. A change is called unnoticed only after every reliable test that reaches its line has passed.
+3. A change is called unnoticed only after every reliable test that reaches its line has passed,
+   even in a report that was cut short.
 4. A test that fails on the unchanged code never gets credit for catching anything.
 5. Only tests that reach the changed line are run against a change.
 6. The command stops when its time is up, whatever the tests do, and leaves nothing running.
 7. No change goes missing: each one that wasn't caught is in the report, once.
+8. No test gets credit for a failure of the command itself.
 
 ## Other rules
 
@@ -52,6 +52,9 @@
 - A change with only some of its tests run when time is up is listed as unfinished. A run that the
   deadline interrupts counts for nothing, and nor does a failure that hasn't been repeated yet. So
   if that was its first test, the change was never tried.
+- The command has failed, and not the test, if the interpreter ends before the test begins, or if the
+  disk can't take a run's answer or trace, even when it's the changed code that filled it. Before the
+  trials, such a failure gives no report. After that, the report says that time ran out.
 - No change is tried until every test has been run on the unchanged code.
 - A test that exits or crashes before it gives a result has failed, even with exit code 0.
 - A `test*.py` that mentions `TestCase`, `self.assert` or `load_tests` holds tests too. In a folder

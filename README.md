@@ -27,7 +27,8 @@ Set aside: these tests didn't pass on the unchanged code
 ```
 
 It exits with 0 if every change was caught, 1 if some weren't, and 2 if it couldn't do its work.
-Ctrl-C stops it early, with a report.
+Ctrl-C stops it early, with a report. So does a failure once it has begun trying changes, as on a
+full disk. It then gives the reason, and exits with 2.
 
 | Option | What it sets | Default |
 |-|-|-|
@@ -84,7 +85,8 @@ the command says so before any test runs, and only stops what a watched Python w
   only recorded if the test failed in all three runs with the change, and passed again without it.
   The first of the three had as much time as the run without it.
 - *Finishing.* If the command gets as far as a report, no change is left unfinished or untried for
-  lack of time unless a run was interrupted.
+  lack of time unless a run was interrupted or couldn't be made. If one can't be made in the trials,
+  the command still goes on to print the report, and doesn't exit with 0.
 - *Copies.* A run's process starts only once its copy is filled, with the change that was asked for.
   Each file has the bytes that were read, apart from that change, and no file is left out.
 - *The fence.* Every run is told to put up the fence, unless you've been warned that there's none.
@@ -97,7 +99,9 @@ temporary folder, and it refuses a project that contains that folder.
 **Only tested,** which is where the proofs stop:
 - All that runs in Python: finding a file's tests, seeing which lines one reaches and whether it
   passed, and the fence itself. Reading its trace and answer back is too.
-- Finding the changes and the test files, and that a copy is made in the folder where its test runs.
+- Telling a run that couldn't be made from a test that failed.
+- Finding the changes and the test files, refusing a pattern, and that a copy is made in the folder
+  where its test runs.
 - That the trials, as they run at once, keep one record that starts as the survey's. Each update to
   that record is proved to change nothing else.
 - That only the deadline or a signal interrupts a run, that the command then stops, and that nothing

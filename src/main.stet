@@ -15,7 +15,7 @@ import ./report { Results }
 import ./selection { Selection }
 import ./suite { Suite, Trouble }
 import ./survey
-import ./trials
+import ./trials { Tried }
 
 // Plants small faults in copies of a Python project, and shows which ones its tests don't notice.
 data Options {
@@ -104,10 +104,15 @@ fn investigate(options: Options) -> Results {
   }
 
   claim if succeeds {
-    any trials.run(tried, _, _) returned ledger {
-      tried == result.changes and identical(ledger, result.ledger)
+    any trials.run(tried, _, _) returned found {
+      tried == result.changes
+        and identical(found.ledger, result.ledger)
+        and found.failure == result.failure
     }
   }
+
+  // Once the trials have begun, there are results, whatever goes wrong.
+  claim if trials.run called { succeeds }
 
   // No change or test file is dropped on the way.
   claim if succeeds {
@@ -163,8 +168,8 @@ fn investigate(options: Options) -> Results {
       runner.is_fenced = can_fence(runner, options.test_time)
       with Suite = runner {
         surveyed = survey.run(files, changes, jobs, options.test_time)
-        ledger = trials.run(changes, surveyed.ledger, jobs)
-        Results { project: client, changes, ledger, unloaded: surveyed.unloaded }
+        Tried { ledger, failure } = trials.run(changes, surveyed.ledger, jobs)
+        Results { project: client, changes, ledger, unloaded: surveyed.unloaded, failure }
       }
     })
   })
@@ -181,11 +186,18 @@ fn run(options: Options) -> u8 {
 
   claim if succeeds { io.write_stdout returned _ }
 
+  // A failure in the trials is never passed over, and doesn't cost the report.
+  claim after investigate returned _ { io.write_stdout called }
+  claim if succeeds {
+    any investigate returned results { results.failure is none }
+  }
+
   // Ctrl-C ends the work just as the deadline does, so there's still a report.
   (results, received) =
     sockets.until_signal([:int, :term, :hup], cleanup_time, () => investigate(options))
   io.write_stdout(results.text())
   if received is some(signal) { Signals.exit_with_signal(signal) }
+  if results.failure is some(message) { fail Refusal { message } }
   if results.ledger.has_every_test
       and results.ledger.tests.all(test => test.unchanged is not :passed) {
     fail Refusal { message: "no test passes on the unchanged code" }

@@ -14,6 +14,10 @@ import ./tokens
 
 const helpers = embed "python/"
 
+// How each run's file of trouble starts, with room for another reason. python/break_it_trouble.py
+// has the rest.
+const not_begun = "it ended before the test began".pad_end(200)
+
 pub data Python {
   interpreter: Setting,
   uses_pytest: Bool,
@@ -99,6 +103,13 @@ fn Python.ask_in(self, folder: Path, request: Request, limit: Duration) -> Reply
   ending = @run_process(@arguments(exec.path_argument(folder), request), limit)
   took = Clock.monotonic() - started
 
+  // Until the interpreter has been seen to work, it may just not be a Python.
+  has_worked = @is_fenced or request is not :list(_)
+  trouble = read_if_written(top, "trouble").trim().utf8_lossy()
+  if has_worked and ending is not :timed_out and not trouble.is_empty() {
+    fail Trouble.broken("a run failed with {@interpreter}: {trouble}")
+  }
+
   answer = read_answer(top)
   outcome = outcome_of(ending, answer)
   names = if outcome is :passed and answer is some(given) { given.tests } else { [] }
@@ -110,6 +121,7 @@ fn set_up(folder: Path) -> io.Folder {
   top = io.Folder.open_to_edit(folder)
   for name in ["helpers", "tmp"] { top.make_folders(name, durable: false) }
   for (name, bytes) in helpers { top.save("helpers/{name}", bytes, durable: false) }
+  top.save("trouble", not_begun, durable: false)
   top
 }
 

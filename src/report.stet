@@ -10,6 +10,8 @@ pub data Results {
   changes: List<Change>,
   ledger: Ledger,
   unloaded: List<UnloadedFile> = [],
+  // Why the command couldn't go on with the trials.
+  failure: Text? = none,
 }
 
 table Section | heading: Str                                       | label: Str {

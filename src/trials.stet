@@ -86,15 +86,29 @@ fn Progress.snapshot(self) -> Ledger {
 // stopped too soon would get credit that it hasn't earned.
 fn time_limit(usual: Duration) -> Duration { 3s + usual * 5 }
 
-// Returns the ledger when every trial has ended, or as it stands if the work is interrupted.
-pub fn run(changes: [Change], take ledger: Ledger, jobs: Int) -> Ledger {
-  // No change is left unfinished or untried unless a run was interrupted, here or in the survey.
-  claim if succeeds and result.has_every_test and not suite.ask failed :interrupted {
-    every change in 0..changes.size { result.verdict(change) is not :unfinished | :untried }
+// `failure` says why a run couldn't be made, if that's what ended the trials.
+pub data Tried { ledger: Ledger, failure: Text? = none }
+
+// Returns the ledger when every trial has ended, or as it stands if the work is cut short.
+pub fn run(changes: [Change], take ledger: Ledger, jobs: Int) -> Tried {
+  // What has been learned is never thrown away.
+  claim succeeds
+
+  // No change is left unfinished or untried unless a run was interrupted, here or in the survey,
+  // or there's a failure to tell of.
+  claim if result.failure is none
+      and result.ledger.has_every_test
+      and not suite.ask failed :interrupted {
+    every change in 0..changes.size { result.ledger.verdict(change) is not :unfinished | :untried }
   }
 
+  claim if result.failure is not none { suite.ask failed :broken(_) }
+
   with Board = Progress { changes, ledger } {
-    try_all(changes, jobs) catch Trouble.interrupted { Board.snapshot() }
+    (Tried { ledger: try_all(changes, jobs) }) catch trouble {
+      failure: Text? = if trouble is :broken(message) { message } else { none }
+      Tried { ledger: Board.snapshot(), failure }
+    }
   }
 }
 

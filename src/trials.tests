@@ -4,7 +4,7 @@ import tasks
 import ./changes { Change }
 import ./fake_suite { FakeSuite, FakeTest, Run, change_at }
 import ./ledger { Ledger, Verdict }
-import ./suite { Reply, Suite, Trouble }
+import ./suite { Reply, Suite }
 import ./survey
 
 with Suite = FakeSuite { tests: [] }
@@ -15,7 +15,7 @@ fn surveyed(changes: [Change]) -> Ledger { survey.run(["test_good.py"], changes,
 
 fn verdicts(count: Size, jobs: Int = 1) -> List<Verdict> {
   changes = changes_on_lines(count)
-  ledger = run(changes, surveyed(changes), jobs)
+  ledger = run(changes, surveyed(changes), jobs).ledger
   List.filled_by(count, change => ledger.verdict(change))
 }
 
@@ -61,7 +61,7 @@ test "a test that hangs once doesn't catch the change" {
   changes = changes_on_lines(1)
   ledger = surveyed(changes)
   Suite.ask.answer_next(:replied(Reply { outcome: :timed_out, took: 8s }))
-  expect run(changes, ledger, 1).verdict(0) == :dodged
+  expect run(changes, ledger, 1).ledger.verdict(0) == :dodged
 }
 
 test "a test that checks nothing and fails one time in ten all but never gets credit" {
@@ -123,7 +123,7 @@ test "an alarm doesn't count if the work is interrupted before it has been confi
   changes = changes_on_lines(1)
   ledger = surveyed(changes)
   time = each(1500ms, 2500ms, 3500ms)
-  expect tasks.limit_waits(time, () => run(changes, ledger, 1)).verdict(0) == :untried
+  expect tasks.limit_waits(time, () => run(changes, ledger, 1)).ledger.verdict(0) == :untried
 }
 
 test "a test that can't be started stops the trials, and catches nothing" {
@@ -131,7 +131,8 @@ test "a test that can't be started stops the trials, and catches nothing" {
   changes = changes_on_lines(2)
   ledger = surveyed(changes)
   Suite.ask.answer_next(:failed(:broken("the disk is full")))
-  expect run(changes, ledger, 2) fails Trouble.broken("the disk is full")
+  tried = run(changes, ledger, 2)
+  expect tried.failure == "the disk is full" and tried.ledger.verdict(0) == :untried
 }
 
 type Response = misses_line | passes | fails_on_it | loops | wavers
@@ -231,11 +232,12 @@ test "whichever run can't be made, the verdicts that were reached follow the spe
   before = surveyed(changes)
   Suite.breaks_after = Suite.runs.size + Int(good_runs) % 24
   simulate(only: [], () => {
-    ledger = run(changes, before, 1 + Int(jobs) % 4)
+    Tried { ledger, failure } = run(changes, before, 1 + Int(jobs) % 4)
+    expect (failure is not none) == (Suite.breaks_after is none)
     for line in 0..4 {
       verdict = ledger.verdict(line)
       if verdict is :unfinished | :untried {
-        expect Suite.breaks_after is none
+        expect failure is not none
       } else {
         expect_fair(line, verdict)
       }

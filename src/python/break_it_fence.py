@@ -15,6 +15,7 @@ import sys
 import threading
 
 import break_it_calls as calls
+import break_it_trouble
 
 # The column in the table of calls, the audit code, and the numbers of seccomp and prctl.
 MACHINES = {"x86_64": (0, 0xC000003E, 317, 157), "aarch64": (1, 0xC00000B7, 277, 167)}
@@ -98,25 +99,29 @@ def enter(original):
     # Often only an ancestor may read a process's memory, so orphans have to come to us.
     for option in PR_SET_CHILD_SUBREAPER, PR_SET_NO_NEW_PRIVS:
         system_call(prctl, option, 1, 0, 0, 0)
+    trouble = break_it_trouble.open_file()
     listener = install_filter(seccomp, filter_rules(architecture, prctl, names))
     test = os.fork()
     if test == 0:
         os.close(listener)
+        os.close(trouble)
         os.setpgid(0, 0)  # The test may signal its own group.
         return
 
-    # The filter holds this process too, so from here on it mustn't change any file.
-    work = listener, names, calls.Original(original)
+    # The filter holds this process too, so from here on it mustn't open a file to write.
+    work = listener, names, calls.Original(original), trouble
     threading.Thread(target=answer_calls, args=work, daemon=True).start()
     end_like(test)
 
 
-def answer_calls(listener, names, original):
+def answer_calls(listener, names, original, trouble):
     with contextlib.suppress(OSError):  # It's only for speed, and needs Linux 6.6.
         fcntl.ioctl(listener, NOTIF_SET_FLAGS, SYNC_WAKE_UP)
     try:
         while True:
             answer_call(listener, names, original)
+    except Exception as error:
+        break_it_trouble.note(trouble, f"its fence failed: {error!r}")
     finally:
         os._exit(1)  # Each call that's held up then fails.
 

@@ -15,6 +15,7 @@ import sys
 import unittest
 from binascii import crc32
 
+import break_it_trouble
 import break_it_watch
 
 MAX_NAME_LENGTH = 200
@@ -349,6 +350,7 @@ def main():
         os.environ["BREAK_IT_TRACE"] = os.path.realpath(options.trace)
     os.environ["TMPDIR"] = os.path.realpath(options.scratch)
     folders_of_this_run.update({copy: ".", os.environ["TMPDIR"]: "$TMPDIR"})
+    break_it_trouble.clear()
     enter_copy(copy, options.original)
     break_it_watch.start()
 
@@ -360,8 +362,12 @@ def main():
     except BaseException as error:
         answer = failed_with(error)
 
-    with save(answer_path, "w") as file:
-        file.write(encode(answer))
+    try:
+        with save(answer_path, "w") as file:
+            file.write(encode(answer))
+    except OSError as error:
+        break_it_trouble.note_if_disk_failed(error)
+        raise
 
 
 if __name__ == "__main__":

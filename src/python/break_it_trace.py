@@ -16,6 +16,7 @@ from sys import gettrace
 
 from break_it_paths import as_bytes, path_below
 from break_it_programs import may_hide_lines
+from break_it_trouble import note_if_disk_failed
 
 __builtins__ = dict(vars(builtins))  # A mock of `open` or `isinstance` won't reach this copy.
 
@@ -50,9 +51,15 @@ class Log:
         self.unrecorded_files = set()
 
     def record(self, number, path):
-        descriptor = open_descriptor(self.path, O_WRONLY | O_APPEND | O_CREAT, 0o600)
-        write(descriptor, as_bytes(f"{number} {path}\0"))
-        close(descriptor)
+        try:
+            descriptor = open_descriptor(self.path, O_WRONLY | O_APPEND | O_CREAT, 0o600)
+            unwritten = as_bytes(f"{number} {path}\0")
+            while unwritten:  # A disk that fills up takes a part, and only fails the next time.
+                unwritten = unwritten[write(descriptor, unwritten) :]
+            close(descriptor)
+        except OSError as error:
+            note_if_disk_failed(error)
+            raise
 
     def note_loaded(self, path):
         self.unrecorded_files.add(path)
