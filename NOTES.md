@@ -4,18 +4,6 @@
 
 - **Is `perl run.pl` "a script that isn't Python", or "any other program"?** We say a script, which
   costs only time. So Perl, Ruby, Node, PHP, Lua, Tcl and R reach everything if they're given a file.
-- **Which language is the client's code in?** The spec doesn't say. The command works on Python.
-- **Is a run that loops forever a catch?** We say yes, since nobody would overlook a test that
-  hangs, provided that it hangs again, and that the same test ends in time on the unchanged code.
-- **What about a line that no reliable test reaches?** Read strictly, its changes are unnoticed,
-  since "every" test has passed. But nothing was run, so they're listed apart, as never tried.
-- **What if a test fails only some of the time with a change, and never without it?** That may be
-  a real catch or a rare fluke, and no number of runs can tell. The test stays reliable and gets no
-  credit, and unless another test catches the change, it's listed as undecided.
-- **Does a test that only reads a file's text reach it?** We say no, or a linter would "catch" most
-  changes by their style. So a test that runs that text with `exec` isn't run against them either.
-- **Should an imported `test…` function be run without `--pytest`?** It is, as pytest would run it,
-  even if it's the client's own `test_connection`, which unittest wouldn't.
 
 ## Rules that must always hold
 
@@ -31,6 +19,13 @@
 
 ## Other rules
 
+- The client's code is Python.
+- An endless run is a catch, provided that it hangs again, and that the same test ends in time on
+  the unchanged code.
+- A line that no reliable test reaches is listed as never tried.
+- A test that fails only some of the time with a change, and never without it, stays reliable and
+  gets no credit. Unless another test catches the change, it's listed as undecided.
+- Reading a file's text doesn't reach it, even if that text is then run by `exec`.
 - A test reaches a change if it runs any line of that statement, even while it imports the file. So
   a constant or a default argument is reached by every test that imports its module.
 - If something turns a test's trace off, even for a time or in one thread, the test counts as
@@ -63,7 +58,8 @@
 - Test files are never changed. Nor, unless `--only` names them, are `setup.py`, `conftest.py` and
   folders called `test` or `tests`.
 - A `test…` function or a `Test…` class that a test file imports is one of its tests, as it is for
-  pytest, unless its `__test__` is false. So is a `Test…` class inside another.
+  pytest, unless its `__test__` is false. That goes for the client's own `test_connection` too. A
+  `Test…` class inside another also holds tests.
 - Without `--pytest`, plain tests get `setup_method`, `teardown_module` and the like, but no
   fixtures and no `conftest.py`.
 - In a test's name, the copy's path is shown as `.`, what can't be printed is escaped, and a long
