@@ -89,6 +89,8 @@ fn can_fence(runner: Python, limit: Duration) -> Bool {
 }
 
 fn warn_of_no_fence(reason: Str) {
+  claim io.print_error called
+
   messages.say(
     "this machine can't protect the original from all that a test starts, such as a shell "
       + "command, so only Python's own writes are stopped ({reason})"
