@@ -2,6 +2,7 @@
 """Nothing that a test starts can change the original. The harness checks it after each test."""
 import os
 import platform
+import resource
 import sys
 import unittest
 import venv
@@ -79,6 +80,12 @@ class Fencing(Case):
         os.link(self.project / "data.txt", self.outside / "twin.txt")
         command = "echo gone > $SHOP_HOME/../twin.txt; ln data.txt own.txt && echo gone > own.txt"
         self.assertEqual(self.report_on(f"assert os.system({command!r}) == 0"), CAUGHT)
+
+    def test_a_program_that_crashes_in_the_original_leaves_no_core_there(self):
+        limits = resource.getrlimit(resource.RLIMIT_CORE)
+        self.addCleanup(resource.setrlimit, resource.RLIMIT_CORE, limits)
+        resource.setrlimit(resource.RLIMIT_CORE, (limits[1], limits[1]))
+        self.assertEqual(self.report_on("os.system('cd $SHOP_HOME; kill -SEGV $$')"), CAUGHT)
 
     def test_a_ring_of_calls_that_could_not_be_seen_is_not_offered(self):
         code = "assert libc().syscall(425, 1, bytes(120)) == -1"
