@@ -73,8 +73,9 @@
 - A program that tries to change the original is told that it's read-only. That covers modes, owners,
   times and attributes too, making a hard link to one of its files, writing through a hard link that
   was already there, and renaming a folder above it.
-- Inside the fence, a program can't hide its memory with `PR_SET_DUMPABLE`: the call does nothing.
-  io_uring, and system calls that are newer than Linux 6.17, look as if the kernel lacked them.
+- Inside the fence, core dumps start turned off, and a call of `PR_SET_DUMPABLE` to hide a program's
+  memory does nothing. io_uring, and system calls that are newer than Linux 6.17, look as if the
+  kernel lacked them.
 - Python doesn't say which folder an `os.open` starts from. So writing to a relative path is stopped
   if it would lead into the original from any folder that the test has open.
 - `--time` starts once the project has been read. After a signal, the command reports and then ends
