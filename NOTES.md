@@ -2,8 +2,8 @@
 
 ## Open questions about the spec
 
-- **Is `perl run.pl` "a script that isn't Python", or "any other program"?** We say a script, which
-  costs only time. So Perl, Ruby, Node, PHP, Lua, Tcl and R reach everything if they're given a file.
+- **Is `perl run.pl` "a script that isn't Python", or "any other program"?** We say a script, so as
+  to miss no line. Perl, Ruby, Node, PHP, Lua, Tcl and R reach everything if they're given a file.
 
 ## Rules that must always hold
 

@@ -64,11 +64,11 @@ Every run gets a new process and a new copy of the project. Copying 2,700 files 
 0.15 s, on one core, so point the command at no more than the tests need. All runs share one hash
 seed: your `PYTHONHASHSEED` if it's a number, and otherwise 0.
 
-Each run is also *fenced*: the kernel holds up every system call that may change a file, whichever of
-the test's programs makes it, and the call fails if it would change the original. That takes no
+Each run is also *fenced*: the kernel holds up every system call that may change a file, whichever
+of the test's programs makes it, and the call fails if it would change the original. That takes no
 special rights, and adds about 15 ms to a run and 0.06 ms to each such call. It needs seccomp's
-notifications (Linux 5.5), a 64-bit Python with `ctypes`, and x86-64 or ARM64. Where it doesn't work,
-the command says so before any test runs, and only stops what a watched Python would write itself.
+notifications (Linux 5.5), a 64-bit Python with `ctypes`, and x86-64 or ARM64. Where it doesn't
+work, the command says so before any test runs, and only stops what a watched Python would write.
 
 ## What's proved, and what isn't
 
@@ -109,16 +109,19 @@ temporary folder, and it refuses a project that contains that folder.
 - The order of the runs, how long each may take, the rechecks of step 6, and the report's text and
   counts.
 
-It has been tried with Python 3.8 to 3.13, and only on x86-64. `--pytest` has only met a stand-in for pytest.
+It has been tried with Python 3.8 to 3.13, and only on x86-64. `--pytest` has only met a stand-in
+for pytest.
 
 ## What it can't see
 
 - It isn't a sandbox. Tests run changed code with your rights, so keep them away from real data.
-- The fence stops accidents, and not a test that sets out to defeat it. It doesn't cover what a server
-  that's already running does for a test, such as Docker or a database, nor a path that leads to the
-  original only through another mount, a `chroot` or a disk that ignores case.
-- Inside the fence, `sudo` and 32-bit programs don't work, and a signal's handler may interrupt a
-  call that changes a file, as it can on a network disk. A test that fails for that is set aside.
+- The fence stops accidents, and not a test that sets out to defeat it. It doesn't cover what a
+  server that's already running does for a test, such as Docker or a database, nor a path that leads
+  to the original only through another mount, a `chroot` or a disk that ignores case.
+- Inside the fence, 32-bit programs and set-user-id ones such as `sudo` don't work. And a signal's
+  handler may interrupt a call that changes a file, as it can on a network disk. A test that fails
+  for one of those reasons is set aside.
+- If a full disk fails a test's own write, but leaves room for our results, the test is blamed.
 - A Python is unwatched if it's started without our `PYTHONPATH` and variables, or with `-I`, `-E`
   or `-S`. A test that does that itself is run against every change, and so is one that starts a
   shell or a script that isn't Python. But if another program or a C extension does it for the test,
@@ -126,8 +129,8 @@ It has been tried with Python 3.8 to 3.13, and only on x86-64. `--pytest` has on
   their changes may wrongly be called unnoticed.
 - Nor are lines seen that run from source text which a test has read or copied elsewhere, or in a
   thread that a C library started.
-- A test that only fails with another hash seed won't be set aside. And the seed doesn't fix the order
-  of a set of things that are hashed by their address, such as classes.
+- A test that only fails with another hash seed won't be set aside. And the seed doesn't fix the
+  order of a set of things that are hashed by their address, such as classes.
 - Tracing is slow, so a test that checks its own speed may be set aside.
 - A flaky test can still get credit if it fails three times with one change, and never without it.
   For one that fails one time in ten, that's less than once in 1,000 changes, and for one that fails

@@ -16,7 +16,9 @@ WARNING = "this machine can't protect the original"
 # An interpreter on a machine whose kernel has no seccomp call, which a filter of its own fakes.
 OLD_KERNEL = f"""#!{sys.executable} -S
 import ctypes, os, struct, sys
-code = struct.pack("HBBI" * 4, 0x20, 0, 0, 0, 0x15, 0, 1, 317, 6, 0, 0, 0x50026, 6, 0, 0, 0x7FFF0000)
+load, if_seccomp = (0x20, 0, 0, 0), (0x15, 0, 1, 317)
+fail, allow = (6, 0, 0, 0x50026), (6, 0, 0, 0x7FFF0000)
+code = struct.pack("HBBI" * 4, *load, *if_seccomp, *fail, *allow)
 libc, buffer = ctypes.CDLL(None), ctypes.create_string_buffer(code)
 assert libc.prctl(38, 1, 0, 0, 0) == 0
 assert libc.prctl(22, 2, struct.pack("HP", 4, ctypes.addressof(buffer))) == 0
@@ -54,7 +56,7 @@ class Fencing(Case):
             "subprocess.check_call(['touch', HOME + '/new.txt'])",
             "assert libc().unlink(os.fsencode(HOME + '/data.txt')) == 0",
             "sqlite3.connect(':memory:').execute('ATTACH ? AS new', [HOME + '/new.db'])",
-            "subprocess.check_call([sys.executable, '-I', '-c', f'open({HOME!r} + \"/a\", \"w\")'])",
+            "subprocess.check_call([sys.executable, '-I', '-c', 'open(\"a\", \"w\")'], cwd=HOME)",
         ]:
             with self.subTest(code):
                 self.write("data.txt", "keep\n")

@@ -14,7 +14,8 @@ os.environ.pop("PYTHONHASHSEED", None)
 class Seeds(Case):
     def test_tests_that_are_numbered_from_a_set(self):
         want = {"north": 1, "south": 2, "east": 3, "west": 4}
-        self.write("rates.py", "".join(f"def {zone}():\n    return {want[zone]}\n" for zone in want))
+        functions = (f"def {zone}():\n    return {rate}\n" for zone, rate in want.items())
+        self.write("rates.py", "".join(functions))
         self.write("test_rates.py", f"""
             import rates
             WANT = {want}

@@ -1,5 +1,5 @@
 #!/usr/bin/env python3
-"""Whatever a program asks of the kernel, it fails if it would change the original, and only then."""
+"""A program's system call fails if it would change the original, and only then."""
 import platform
 import sys
 import unittest
