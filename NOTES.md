@@ -2,20 +2,29 @@
 
 ## Open questions about the spec
 
-- **Is `perl run.pl` "a script that isn't Python", or "any other program"?** We say a script, so as
-  to miss no line. Perl, Ruby, Node, PHP, Lua, Tcl and R reach everything if they're given a file.
+- **Should adding a test file forget the tests that would now load it?** The ticket forgets those that
+  *loaded* it, and none can have, but it also wants the verdicts of a fresh command. We forget the
+  tests in and below the folder of a new `__init__.py`, or with `--pytest` a new `conftest.py`. We
+  keep a test that looked for the file in vain, or whose import the new file would now hide.
+- **Is renaming the project's top folder only a move?** We say yes, unless it has an `__init__.py`.
+  Then the name is the package's, which imports and tests' names use, so everything is forgotten.
 
 ## Rules that must always hold
 
 1. My client's files are never touched, or I'm warned beforehand that this machine can't ensure it.
 2. Each trial contains exactly one change.
-3. A change is called unnoticed only after every reliable test that reaches its line has passed,
-   even in a report that was cut short.
-4. A test that fails on the unchanged code never gets credit for catching anything.
+3. A change is called unnoticed only after every reliable test that reaches its line has passed, now
+   or in a kept result that still stands, even in a report that was cut short.
+4. A test that fails on the unchanged code never gets credit for catching anything, and loses what
+   it had from earlier commands.
 5. Only tests that reach the changed line are run against a change.
 6. The command stops when its time is up, whatever the tests do, and leaves nothing running.
 7. No change goes missing: each one that wasn't caught is in the report, once.
 8. No test gets credit for a failure of the command itself.
+9. A kept result is never used once its test, the code or the settings have changed. With steady
+   tests, a series of commands ends with the verdicts that one fresh command would give.
+10. Keeping results never touches my client's files.
+11. A command that's refused leaves the file of kept results as it was.
 
 ## Other rules
 
@@ -32,6 +41,7 @@
   reaching all of every file it loaded.
 - A test counts as reaching the whole project if it starts a shell, or a script that isn't Python,
   whatever that runs. A shell is known by its name or its link's, and a script by its `#!` line.
+  A file that's given to Perl, Ruby, Node, PHP, Lua, Tcl or R is a script too.
 - So does a test that starts a program in a way that would hide a Python from the trace: with an
   environment that lacks ours, or with `-I`, `-E` or `-S`, even in a script's `#!` line.
 - Before Python 3.10, the trace can't show a constant condition, a `break` or a `continue`. So there
@@ -78,9 +88,30 @@
   kernel lacked them.
 - Python doesn't say which folder an `os.open` starts from. So writing to a relative path is stopped
   if it would lead into the original from any folder that the test has open.
-- `--time` starts once the project has been read. After a signal, the command reports and then ends
-  by that signal.
+- `--time` starts once the project and any kept results have been read. After a signal, the command
+  reports and then ends by that signal.
 - The folder `break-it` is private, so two users who run the command at once need different TMPDIRs.
   If the command is killed outright, its copies stay there.
 - A test's own TMPDIR is about 60 bytes longer than the command's. If that one has more than 16,
   the sockets of `multiprocessing` may not fit.
+
+### With `--keep`
+
+- A test's check is kept only once it's whole, and a catch only once it has been repeated. A result
+  that leaves a change undecided is kept too. The rechecks of a test that wavers aren't carried on.
+- What's compared is each file's bytes and whether it's executable, where each link leads, and the
+  folders. A folder that comes or goes with the test files in it is no difference of its own.
+- A file that becomes a test file by an edit, or stops being one, counts as code. So does a helper
+  such as `conftest.py`, or what a linked test file leads to, unless it's a test file itself.
+- A test has loaded a file if any of its runs did, even one with a change, or one in another Python
+  that it started. If any run starts what could hide that, such as a shell, it may have loaded all.
+- A test file that won't load counts as set aside. A file is asked for its tests again by the same
+  rules by which a test is forgotten.
+- `--python` and `--tests` are compared as they're written, and in order. So `--python python3`
+  differs from no `--python`. The other settings are compared by value, even if the project changed.
+- FILE is also inside the project if it's a hard link to a file that's copied, or a link that lies in
+  the project and leads out. One that isn't a plain file, such as `/dev/null`, is refused.
+- A failure before the trials gives no report, but what was learned until then is saved.
+- If the last save fails, that's a failure midway too. After a signal, the command gives the reason
+  and still ends by that signal.
+- If two commands use one FILE at once, it has the results of the one that saved last.
