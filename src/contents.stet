@@ -1,0 +1,64 @@
+// Sums up what goes into the copies, so that a later command can tell what has changed since.
+import sha256
+import ./project { Project }
+
+type Content = file(digest: [u8; 32], is_executable: Bool) | link(target: Text) | folder
+
+// `is_for_tests` marks a test file, and each folder that it's in.
+data Entry { content: Content, is_for_tests: Bool }
+
+// By path. Folders come last, so that a difference is put down to a file where there is one.
+pub type Contents { entries: Map<Text, Entry> }
+
+pub type Difference =
+  | only_tests(paths: Set<Text>)  // It's empty if nothing differs.
+  | other(path: Text)
+
+// `name` is that of the project's top folder.
+pub fn Contents.of(project: Project, name: Str, test_files: [Text]) -> Contents {
+  for_tests = Set.of(test_files.flat_map(path => with_folders_above(path)))
+  var found = List<(Text, Content)>()
+  for file in project.files {
+    found.push((file.path, :file(sha256.sha256(file.bytes), file.is_executable)))
+  }
+
+  for link in project.links { found.push((link.path, :link(link.target))) }
+  for folder in project.folders { found.push((folder, :folder)) }
+
+  // Imports and the names of tests depend on what a package is called.
+  if found.any(((path, _)) => path == "__init__.py") { found.push(("../{name}", :folder)) }
+
+  var entries = Map<Text, Entry>()
+  for (path, content) in found {
+    entries[path] = Entry { content, is_for_tests: for_tests.has(path) }
+  }
+
+  Contents { entries }
+}
+
+fn with_folders_above(path: Str) -> List<Text> {
+  var paths: List<Text> = [path]
+  for end, byte in path.bytes {
+    if byte == '/' { paths.push(path[..end]) }
+  }
+
+  paths
+}
+
+pub fn Contents.has(self, path: Str) -> Bool { @entries.has(path) }
+
+// Whether something is there, and it isn't just for the tests.
+fn Contents.has_other_at(self, path: Str) -> Bool {
+  @entries.get(path) is some(entry) and not entry.is_for_tests
+}
+
+pub fn Contents.difference_from(self, earlier: Contents) -> Difference {
+  var paths = Set<Text>()
+  for path in @entries.keys() + earlier.entries.keys() {
+    if @entries.get(path)?.content == earlier.entries.get(path)?.content { continue }
+    if @has_other_at(path) or earlier.has_other_at(path) { return :other(path) }
+    paths.add(path)
+  }
+
+  :only_tests(paths)
+}
