@@ -11,6 +11,16 @@ pub type History { tallies: Map<(Size, Place), Tally> = Map() }
 
 pub fn History.new() -> History { History {} }
 
+// Starts from the results that earlier commands left in the ledger.
+pub fn History.of(changes: [Change], ledger: Ledger) -> History {
+  var history = History.new()
+  for (change, test), outcome in ledger.outcomes {
+    history.learn(test, changes[change], outcome.is_alarm())
+  }
+
+  history
+}
+
 // From the widest to the nearest.
 fn places_around(change: Change) -> [Place; 3] {
   [

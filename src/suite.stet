@@ -15,6 +15,9 @@ pub data Reply {
   lines: Set<Line> = Set(),
 }
 
+// What a reply says of a file's tests.
+pub data Listing { outcome: Outcome, names: List<Text> }
+
 // Neither of these says anything about a test.
 pub type Trouble = interrupted | broken(message: Text)
 

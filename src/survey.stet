@@ -1,9 +1,11 @@
 // Runs every test on the unchanged code, to learn whether it's reliable and what it reaches.
 import tasks
 import ./changes { Change }
+import ./journal { Journal }
+import ./kept { Earlier }
 import ./ledger { Ledger, Outcome, Test, TestName }
 import ./messages
-import ./suite { Trouble }
+import ./suite { Listing, Trouble }
 
 // Code that does nothing but call functions has been seen to take 24 times as long.
 const max_trace_slowdown = 50
@@ -13,13 +15,19 @@ pub data UnloadedFile { path: Text, outcome: Outcome }
 
 pub data Survey { ledger: Ledger, unloaded: List<UnloadedFile> }
 
-// If it's interrupted, it returns what it has learned so far.
-pub fn run(files: [Text], changes: [Change], jobs: Int, limit: Duration) -> Survey {
+// If it's interrupted, it returns what it has learned so far, along with all that's `earlier`.
+pub fn run(
+  files: [Text],
+  changes: [Change],
+  jobs: Int,
+  limit: Duration,
+  earlier: Earlier = Earlier {},
+) -> Survey {
   // The ledger says that it has every test only if each file was listed, and each name is in it.
   claim if succeeds and result.ledger.has_every_test {
     every file in files {
-      any suite.ask(request, _) returned listing {
-        request == :list(file) and every name in listing.names {
+      any list(listed, _, known) returned listing {
+        listed == file and identical(known, earlier) and every name in listing.names {
           any test in result.ledger.tests { test.name.file == file and test.name.name == name }
         }
       }
@@ -28,11 +36,15 @@ pub fn run(files: [Text], changes: [Change], jobs: Int, limit: Duration) -> Surv
 
   claim if succeeds and not result.ledger.has_every_test { suite.ask failed :interrupted }
 
-  // Each test is in the ledger as it was measured, against these changes.
+  // Each test is in the ledger as it was kept, or else as it was measured, against these changes.
   claim if succeeds {
     every test in result.ledger.tests {
-      any measure(_, against, _) returned measured {
-        against == changes and identical(measured, test)
+      if earlier.tests.get(test.name) is some(known) {
+        identical(known, test)
+      } else {
+        any measure(_, against, _) returned measured {
+          against == changes and identical(measured, test)
+        }
       }
     }
   }
@@ -40,13 +52,13 @@ pub fn run(files: [Text], changes: [Change], jobs: Int, limit: Duration) -> Surv
   claim if succeeds { result.ledger.outcomes.is_empty() }
 
   listings = tasks.map(files, max_tasks: jobs, file => {
-    unless_interrupted(() => suite.ask(:list(file), limit))
+    unless_interrupted(() => list(file, limit, earlier))
   })
 
   prove every index in 0..files.size {
     if listings[index] is some(listing) {
-      any suite.ask(request, _) returned reply {
-        request == :list(files[index]) and reply.names == listing.names
+      any list(listed, _, known) returned reply {
+        listed == files[index] and identical(known, earlier) and reply.names == listing.names
       }
     } else {
       suite.ask failed :interrupted
@@ -69,6 +81,7 @@ pub fn run(files: [Text], changes: [Change], jobs: Int, limit: Duration) -> Surv
   }
 
   tests = tasks.map_index(names.size, max_tasks: jobs, at => {
+    if earlier.tests.get(names[at]) is some(known) { return known }
     messages.show_progress("checking test", at, names.size)
     unless_interrupted(() => measure(names[at], changes, limit))
   })
@@ -79,6 +92,23 @@ pub fn run(files: [Text], changes: [Change], jobs: Int, limit: Duration) -> Surv
 
   has_every_test = not listings.has(none) and not tests.has(none)
   Survey { ledger: Ledger.new(tests.filter_map(test => test), has_every_test), unloaded }
+}
+
+fn list(file: Text, limit: Duration, earlier: Earlier) -> Listing {
+  // A file is only asked if its answer wasn't kept.
+  claim if earlier.listings.get(file) is some(known) {
+    succeeds and result == known and suite.ask never called
+  } else if succeeds {
+    any suite.ask(request, _) returned reply {
+      request == :list(file) and reply.names == result.names and reply.outcome == result.outcome
+    }
+  }
+
+  if earlier.listings.get(file) is some(known) { return known }
+  reply = suite.ask(:list(file), limit)
+  listing = Listing { outcome: reply.outcome, names: reply.names }
+  Journal.note(:listed(file, listing))
+  listing
 }
 
 // Only the first run is timed, since the second is slowed by its trace.
@@ -106,11 +136,13 @@ fn measure(name: TestName, changes: [Change], limit: Duration) -> Test {
 
   plain = suite.ask(:run(name, none), limit)
   if plain.outcome is not :passed {
+    Journal.note(:checked(name, plain.outcome, plain.took, Set()))
     return Test { name, unchanged: plain.outcome, took: plain.took, reaches: Set() }
   }
 
   traced = suite.ask(:trace(name), limit + plain.took * max_trace_slowdown)
   reaches = ledger.changes_reached(changes, traced.lines)
+  Journal.note(:checked(name, traced.outcome, plain.took, traced.lines))
   Test { name, unchanged: traced.outcome, took: plain.took, reaches }
 }
 

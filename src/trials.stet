@@ -2,6 +2,7 @@
 // catches it or none is left.
 import tasks
 import ./changes { Change }
+import ./journal { Journal }
 import ./ledger { Ledger, Outcome, TestName }
 import ./messages
 import ./ranking { History }
@@ -19,7 +20,7 @@ shared port Board = Progress { pick, record, record_unchanged, take_rechecks, sn
 type Progress {
   changes: List<Change>,
   ledger: Ledger,
-  history: History = History.new(),
+  history: History,
   rechecked: Set<Size> = Set(),
 }
   // The trials keep to what the survey found.
@@ -104,7 +105,8 @@ pub fn run(changes: [Change], take ledger: Ledger, jobs: Int) -> Tried {
 
   claim if result.failure is not none { suite.ask failed :broken(_) }
 
-  with Board = Progress { changes, ledger } {
+  history = History.of(changes, ledger)
+  with Board = Progress { changes, ledger, history } {
     (Tried { ledger: try_all(changes, jobs) }) catch trouble {
       failure: Text? = if trouble is :broken(message) { message } else { none }
       Tried { ledger: Board.snapshot(), failure }
@@ -206,12 +208,14 @@ fn try_test(pick: Pick, index: Size, change: Change) {
     for _ in 0..repeats {
       if suite.ask(:run(pick.name, change), limit).outcome.is_alarm() { continue }
       Board.record(index, pick.test, :wavered)
+      Journal.note(:tried(pick.name, change, :wavered))
       recheck(pick)
       return
     }
   }
 
   Board.record(index, pick.test, outcome)
+  Journal.note(:tried(pick.name, change, outcome))
 }
 
 // A test that wavers may be flaky, or the change may have made the code so. Only a failure on the
@@ -239,5 +243,6 @@ fn run_unchanged(pick: Pick) -> Reply {
 
   reply = suite.ask(:run(pick.name, none), pick.limit)
   Board.record_unchanged(pick.test, reply.outcome)
+  if reply.outcome is not :passed { Journal.note(:set_aside(pick.name, reply.outcome)) }
   reply
 }

@@ -1,0 +1,118 @@
+// What a series of commands has learned about one project. Each command numbers its files, tests
+// and changes afresh, so here they go by name, and a test's reach is its lines and not its changes.
+import ./changes { Change, Line }
+import ./faults { Fault }
+import ./ledger { Ledger, Outcome, Test, TestName }
+import ./suite { Listing }
+
+data ChangeName { path: Text, fault: Fault }
+
+// The lines that a test ran in one file, in order.
+data LineSet { path: Text, numbers: List<Size> }
+
+data Check {
+  unchanged: Outcome,
+  took: Duration,
+  reach: List<Size>,  // Positions in `line_sets`.
+  outcomes: Map<ChangeName, Outcome> = Map(),
+}
+
+pub type Kept {
+  listings: Map<Text, Listing> = Map(),
+  checks: Map<TestName, Check> = Map(),
+  // Each with its position. Most tests run the same lines of most files, as they import them.
+  line_sets: Map<LineSet, Size> = Map(),
+}
+
+pub fn Kept.new() -> Kept { Kept {} }
+
+// A test is `checked` before anything else is found about it.
+pub type Finding =
+  | listed(file: Text, listing: Listing)
+  | checked(test: TestName, unchanged: Outcome, took: Duration, lines: Set<Line>)
+  | tried(test: TestName, change: Change, outcome: Outcome)
+  | set_aside(test: TestName, outcome: Outcome)
+
+// `paths` are those of the project's files, by position.
+pub fn Kept.note(edit self, finding: Finding, paths: [Text]) {
+  match finding {
+    :listed(file, listing) => @listings[file] = listing
+    :checked(test, unchanged, took, lines) => {
+      reach = @add_line_sets(lines, paths)
+      @checks[test] = Check { unchanged, took, reach }
+    }
+    :tried(test, change, outcome) => {
+      @checks[test].outcomes[ChangeName { path: paths[change.file], fault: change.fault }] = outcome
+    }
+    :set_aside(test, outcome) => {
+      if @checks[test].unchanged is :passed { @checks[test].unchanged = outcome }
+    }
+  }
+}
+
+fn Kept.add_line_sets(edit self, lines: Set<Line>, paths: [Text]) -> List<Size> {
+  var by_file = Map<Size, List<Size>>()
+  for line in lines { by_file.get_or_insert(line.file, []).push(line.number) }
+
+  var positions = List<Size>()
+  for file, numbers in by_file {
+    next = @line_sets.size
+    line_set = LineSet { path: paths[file], numbers: numbers.sorted() }
+    positions.push(@line_sets.get_or_insert(line_set, next))
+  }
+
+  positions
+}
+
+// What's kept, with changes named by their positions in this command's list.
+pub data Earlier {
+  listings: Map<Text, Listing> = Map(),
+  tests: Map<TestName, Test> = Map(),
+  outcomes: Map<TestName, Map<Size, Outcome>> = Map(),
+}
+
+pub fn Kept.recall(self, paths: [Text], changes: [Change]) -> Earlier {
+  var files = Map<Text, Size>(), positions = Map<ChangeName, Size>()
+  for index, change in changes {
+    files[paths[change.file]] = change.file
+    positions[ChangeName { path: paths[change.file], fault: change.fault }] = index
+  }
+
+  line_sets = @line_sets.keys()
+  var earlier = Earlier { listings: @listings }
+  for name, check in @checks {
+    var lines = Set<Line>()
+    for at in check.reach {
+      file = files.get(line_sets[at].path) else continue
+      for number in line_sets[at].numbers { lines.add(Line { file, number }) }
+    }
+
+    reaches = ledger.changes_reached(changes, lines)
+    earlier.tests[name] = Test { name, unchanged: check.unchanged, took: check.took, reaches }
+    earlier.outcomes[name] = outcomes_by_position(check, positions)
+  }
+
+  earlier
+}
+
+// It leaves out the changes that this command doesn't cover.
+fn outcomes_by_position(check: Check, positions: Map<ChangeName, Size>) -> Map<Size, Outcome> {
+  var found = Map<Size, Outcome>()
+  for change, outcome in check.outcomes {
+    if positions.get(change) is some(index) { found[index] = outcome }
+  }
+
+  found
+}
+
+// Gives each of a survey's tests its earlier results against the changes.
+pub fn Earlier.added_to(self, take ledger: Ledger) -> Ledger {
+  var whole = ledger
+  for test in 0..whole.tests.size {
+    for change, outcome in (@outcomes.get(whole.tests[test].name) else continue) {
+      whole.record(change, test, outcome)
+    }
+  }
+
+  whole
+}
