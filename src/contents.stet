@@ -1,4 +1,5 @@
 // Sums up what goes into the copies, so that a later command can tell what has changed since.
+import bytes { Bytes }
 import sha256
 import ./project { Project }
 
@@ -9,6 +10,7 @@ data Entry { content: Content, is_for_tests: Bool }
 
 // By path. Folders come last, so that a difference is put down to a file where there is one.
 pub type Contents { entries: Map<Text, Entry> }
+pub Contents is Bytes
 
 pub type Difference =
   | only_tests(paths: Set<Text>)  // It's empty if nothing differs.

@@ -1,5 +1,6 @@
 // What a series of commands has learned about one project. Each command numbers its files, tests
 // and changes afresh, so here they go by name, and a test's reach is its lines and not its changes.
+import bytes { Bytes }
 import ./changes { Change, Line }
 import ./faults { Fault }
 import ./ledger { Ledger, Outcome, Test, TestName }
@@ -23,6 +24,8 @@ pub type Kept {
   // Each with its position. Most tests run the same lines of most files, as they import them.
   line_sets: Map<LineSet, Size> = Map(),
 }
+
+pub Kept is Bytes
 
 pub fn Kept.new() -> Kept { Kept {} }
 
