@@ -3,7 +3,7 @@ stet 55 sha384:26ddffcae810c9e652173bd82c143449b901fbec22662ef3d37be99e9c436ea6b
 // All that this program may access. If its code needs more, stet check says what to add.
 limits src/main.stet
   may read $1
-  may edit $TMPDIR/break-it, /tmp/break-it
+  may edit $TMPDIR/break-it, /tmp/break-it, $--keep
   may run $--python *, python3 *
   only src/python may use programs, exec.any_program
-  only src/python, src/copies may use files except files.read
+  only src/python, src/copies, src/keep_file may use files except files.read

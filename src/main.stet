@@ -7,11 +7,17 @@ import glob
 import io
 import sockets
 import tasks
+import ./changes { Change }
+import ./contents { Contents }
 import ./copies
+import ./journal { Journal, Notebook }
+import ./keep_file { KeepFile, Unusable }
+import ./kept { Earlier }
 import ./messages
 import ./project { Project }
 import ./python { Python }
 import ./report { Results }
+import ./saved { Settings }
 import ./selection { Selection }
 import ./suite { Suite, Trouble }
 import ./survey
@@ -27,6 +33,7 @@ data Options {
   filters: List<Filter>,
   pytest: Bool,          // run the tests with pytest, and not with unittest
   python: cli.Setting?,  // the interpreter, such as a virtual environment's (default: python3)
+  keep: cli.File?,       // keep the results in this file, and carry on from those that it has
 }
 
 Options is cli.Cli {
@@ -34,6 +41,7 @@ Options is cli.Cli {
   time as "-t --time TIME"
   jobs as "-j --jobs N"
   python as "--python PROGRAM"
+  keep as "--keep FILE"
 }
 
 type Filter =
@@ -75,6 +83,17 @@ fn read_pattern(option: Str, text: Str, client: Project) -> glob.Pattern {
   }
 
   pattern
+}
+
+fn settings_of(options: Options) -> Settings {
+  Settings {
+    python: options.python?.text(),
+    tests: options.filters.filter_map(filter => if filter is :tests(text) { text } else { none }),
+    pytest: options.pytest,
+    test_time: options.test_time,
+    memory: options.memory,
+    hash_seed: u32(python.hash_seed().to_int() else panic("the seed is a number")),
+  }
 }
 
 // If the check is interrupted, so is all that follows, and there's nothing to warn of.
@@ -155,26 +174,58 @@ fn investigate(options: Options) -> Results {
     fail Refusal { message: "found no test files, so name them with --tests" }
   }
 
-  jobs = options.jobs else cores.count()
-  copies.with_work_folder(work_folder => {
-    var runner = Python {
-      interpreter: options.python?.setting() else "python3",
-      uses_pytest: options.pytest,
-      work_folder,
-      project: client,
-      original: io.real_path(root),
-      max_memory: options.memory << 20,
-    }
-
-    tasks.limit_waits(options.time, () => {
-      runner.is_fenced = can_fence(runner, options.test_time)
-      with Suite = runner {
-        surveyed = survey.run(files, changes, jobs, options.test_time)
-        Tried { ledger, failure } = trials.run(changes, surveyed.ledger, jobs)
-        Results { project: client, changes, ledger, unloaded: surveyed.unloaded, failure }
-      }
-    })
+  original = io.real_path(root)
+  keep = options.keep.map(file => KeepFile {
+    path: file.path(),
+    root,
+    settings: settings_of(options),
+    contents: Contents.of(client, project.file_name(original), files),
   })
+
+  var earlier = Earlier {}, notebook = Notebook.closed()
+  if keep is some(file) {
+    standing = file.load(client)
+    paths = client.files.map(each => each.path)
+    earlier = standing.recall(paths, changes)
+    notebook = Notebook.open(standing, paths)
+  }
+
+  with Journal = take notebook {
+    copies.with_work_folder(work_folder => {
+      var runner = Python {
+        interpreter: options.python?.setting() else "python3",
+        uses_pytest: options.pytest,
+        work_folder,
+        project: client,
+        original,
+        max_memory: options.memory << 20,
+      }
+
+      tasks.limit_waits(options.time, () => {
+        runner.is_fenced = can_fence(runner, options.test_time)
+        with Suite = runner {
+          (results, unsaved) =
+            keep_file.while_saving(keep, () => run_tests(options, client, files, changes, earlier))
+          kept_tests =
+            keep.map(_ => results.ledger.tests.count(test => earlier.tests.has(test.name)))
+          Results { ..results, kept_tests, unsaved }
+        }
+      })
+    })
+  }
+}
+
+fn run_tests(
+  options: Options,
+  client: Project,
+  files: [Text],
+  changes: [Change],
+  earlier: Earlier,
+) -> Results {
+  jobs = options.jobs else cores.count()
+  surveyed = survey.run(files, changes, jobs, options.test_time, earlier)
+  Tried { ledger, failure } = trials.run(changes, earlier.added_to(surveyed.ledger), jobs)
+  Results { project: client, changes, ledger, unloaded: surveyed.unloaded, failure }
 }
 
 fn run(options: Options) -> u8 {
@@ -198,8 +249,10 @@ fn run(options: Options) -> u8 {
   (results, received) =
     sockets.until_signal([:int, :term, :hup], cleanup_time, () => investigate(options))
   io.write_stdout(results.text())
+  if results.unsaved is some(reason) { messages.say(reason) }
   if received is some(signal) { Signals.exit_with_signal(signal) }
   if results.failure is some(message) { fail Refusal { message } }
+  if results.unsaved is not none { return 2 }
   if results.ledger.has_every_test
       and results.ledger.tests.all(test => test.unchanged is not :passed) {
     fail Refusal { message: "no test passes on the unchanged code" }
@@ -216,6 +269,7 @@ fn main() -> u8 {
   run(options) catch e {
     messages.say(match e {
       Refusal(refusal) => refusal.message
+      Unusable(file) => file.message
       io.Error(cause) => "{cause}"
       Trouble(:broken(message)) => message
       Trouble(:interrupted) => "interrupted"

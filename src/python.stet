@@ -187,7 +187,7 @@ fn Python.run_process(self, arguments: [Text], limit: Duration) -> exec.StopResu
 }
 
 // All runs share one, since a test's name may depend on the order of a set. Python's is a u32.
-fn hash_seed() -> Setting {
+pub fn hash_seed() -> Setting {
   given = Env.get("PYTHONHASHSEED") else return "0"
   if given.to_int() is some(number) and u32.of(number) is not none { given } else { "0" }
 }

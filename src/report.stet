@@ -12,6 +12,10 @@ pub data Results {
   unloaded: List<UnloadedFile> = [],
   // Why the command couldn't go on with the trials.
   failure: Text? = none,
+  // With --keep, how many of the tests were checked by an earlier command.
+  kept_tests: Int? = none,
+  // Why the results couldn't be saved.
+  unsaved: Text? = none,
 }
 
 table Section | heading: Str                                       | label: Str {
@@ -74,6 +78,10 @@ pub fn Results.text(self) -> Text {
   }
 
   add_section(edit lines, "Set aside: these tests didn't pass on the unchanged code", @set_aside())
+  if @kept_tests is some(count) {
+    lines.push("Kept from earlier: {count.with_noun("test", "tests")}.")
+  }
+
   lines.append(@totals(verdicts))
 
   // Names, code and reasons come from the client, and mustn't control the terminal.

@@ -1,0 +1,105 @@
+// Reads and saves the file that --keep names.
+import file_details
+import io
+import tasks
+import ./contents { Contents }
+import ./journal { Journal }
+import ./kept { Kept }
+import ./messages
+import ./project { Project }
+import ./saved { Saved, Settings }
+
+// The file, with the project and the settings that this command's results are for.
+pub data KeepFile { path: Path, root: Path, settings: Settings, contents: Contents }
+
+// Why the file can't be used.
+pub data Unusable { message: Text }
+
+fn KeepFile.unusable(self, reason: Str) -> Unusable {
+  Unusable { message: "can't keep results in {@path}: {reason}" }
+}
+
+// Returns the results that still stand.
+pub fn KeepFile.load(self, client: Project) -> Kept {
+  earlier = (@read(client) catch io.Error(cause) { fail @unusable("{cause.reason}") })
+    else return Kept.new()
+
+  if earlier.settings.first_not_in(@settings) is some(setting) {
+    fail @unusable("it was made with {setting}, so use that again, or delete it to start afresh")
+  }
+
+  match @contents.difference_from(earlier.contents) {
+    :only_tests(paths) => if paths.is_empty() { earlier.kept } else { Kept.new() }
+    :other(path) => {
+      messages.say("forgot all the kept results, since {path} differs")
+      Kept.new()
+    }
+  }
+}
+
+// Returns none if the file is missing or empty.
+fn KeepFile.read(self, client: Project) -> Saved? {
+  if @is_inside_project() or @is_entry_of(client) { fail @unusable("it's inside the project") }
+
+  stat = try io.stat(@path)
+  if stat.kind is not :file { fail @unusable("it isn't a plain file") }
+  if stat.size == 0 { return none }
+
+  // A file that's named by mistake may be huge.
+  file = io.open(@path)
+  if file.read_exact(0, saved.heading.size) != saved.heading.bytes {
+    fail @unusable("it's damaged, or isn't one of this program's")
+  }
+
+  saved.decode(file.read_all()) else fail @unusable("it's damaged")
+}
+
+// `is_within` doesn't follow a link to a file that's yet to be made, but a save does.
+fn KeepFile.is_inside_project(self) -> Bool {
+  io.is_within(@path, @root) or io.is_within(file_details.resolve_link(@path), @root)
+}
+
+// Whether it's a hard link to one of the project's files, whose count of links a save would change,
+// or is itself a link that lies in the project and leads out.
+fn KeepFile.is_entry_of(self, client: Project) -> Bool {
+  own = [true, false].filter_map(follow => file_details.metadata(@path, follow))
+  top = io.Folder.open_to_read(@root)
+  (client.files.map(file => file.path) + client.left_out).any(path => {
+    top.stat(path) is some(entry)
+      and own.any(each => each.device == entry.device and each.inode == entry.inode)
+  })
+}
+
+// Saves the journal before and after `work`, and also returns why it couldn't after, if so. If it
+// can't before, `work` isn't begun.
+pub fn while_saving<T: Owned, E>(keep: KeepFile?, work: fn() -> T fails E) -> (T, Text?) {
+  file = keep else return (work(), none)
+  file.save()
+  done = work() catch e {
+    if file.try_to_save() is some(reason) { messages.say(reason) }
+    fail e
+  }
+
+  (done, file.try_to_save())
+}
+
+// Returns why it couldn't, if so.
+fn KeepFile.try_to_save(self) -> Text? {
+  @save() catch Unusable(cause) { return cause.message }
+  none
+}
+
+// The file is replaced all at once, so it's whole whenever the command is killed. Neither the
+// deadline nor a signal stops that.
+fn KeepFile.save(self) {
+  tasks.uncanceled(forever, () => {
+    // A link may have been changed since the last look.
+    if @is_inside_project() { fail @unusable("it's inside the project") }
+    io.save(
+      @path,
+      Saved { settings: @settings, contents: @contents, kept: Journal.snapshot() }.encode(),
+    )
+  }) catch io.Error(cause) {
+    fail @unusable("{cause.reason}")
+  }
+}
