@@ -70,17 +70,27 @@ fn KeepFile.is_entry_of(self, client: Project) -> Bool {
   })
 }
 
-// Saves the journal before and after `work`, and also returns why it couldn't after, if so. If it
-// can't before, `work` isn't begun.
+// A command that's killed may lose 10 s of results. The rest of that is for a slow disk or machine.
+const time_between_saves = 2s
+
+// Saves the journal before, during and after `work`. If the first save fails, `work` isn't begun.
+// If a later one does, `work` is interrupted, and the reason is returned with its result.
 pub fn while_saving<T: Owned, E>(keep: KeepFile?, work: fn() -> T fails E) -> (T, Text?) {
   file = keep else return (work(), none)
   file.save()
-  done = work() catch e {
+
+  var midway: Text? = none
+  done = tasks.cancel_when_with(edit midway, work, (edit failure) => {
+    while failure is none and tasks.sleep(time_between_saves) is :woke {
+      failure = file.try_to_save()
+    }
+  }) catch e {
     if file.try_to_save() is some(reason) { messages.say(reason) }
     fail e
   }
 
-  (done, file.try_to_save())
+  at_end = file.try_to_save()
+  (done, midway else at_end)
 }
 
 // Returns why it couldn't, if so.
