@@ -3,7 +3,7 @@ import sim
 import ./changes { Change, Line }
 import ./faults { Fault }
 import ./ledger { Outcome }
-import ./suite { Reply, Request, Suite }
+import ./suite { Loads, Reply, Request, Suite }
 
 pub data FakeTest {
   name: Text,
@@ -19,6 +19,9 @@ pub data FakeTest {
   takes: Duration = 1s,
   // How many times as long it takes when it's traced.
   slowdown: Int = 1,
+  loads: Loads = Loads {},
+  // What it loads instead when there's a change.
+  loads_if_changed: Loads = Loads {},
 }
 
 pub data Run { test: Text, change: Size?, outcome: Outcome }
@@ -72,6 +75,7 @@ pub FakeSuite is Suite {
     took = if outcome is :timed_out { limit } else { takes }
     Sim.delay(took.ms())
     lines = Set.of(test.reaches.map(number => Line { file: 0, number }))
-    :replied(Reply { outcome, took, lines })
+    loads = if change is none { test.loads } else { test.loads_if_changed }
+    :replied(Reply { outcome, took, lines, loads })
   }
 }

@@ -4,7 +4,7 @@ import bytes { Bytes }
 import ./changes { Change, Line }
 import ./faults { Fault }
 import ./ledger { Ledger, Outcome, Test, TestName }
-import ./suite { Listing }
+import ./suite { Listing, Loads }
 
 data ChangeName { path: Text, fault: Fault }
 
@@ -14,7 +14,8 @@ data LineSet { path: Text, numbers: List<Size> }
 data Check {
   unchanged: Outcome,
   took: Duration,
-  reach: List<Size>,  // Positions in `line_sets`.
+  reach: List<Size>,        // Positions in `line_sets`.
+  loads: Loads = Loads {},  // From all of its runs.
   outcomes: Map<ChangeName, Outcome> = Map(),
 }
 
@@ -33,6 +34,7 @@ pub fn Kept.new() -> Kept { Kept {} }
 pub type Finding =
   | listed(file: Text, listing: Listing)
   | checked(test: TestName, unchanged: Outcome, took: Duration, lines: Set<Line>)
+  | loaded(test: TestName, loads: Loads)
   | tried(test: TestName, change: Change, outcome: Outcome)
   | set_aside(test: TestName, outcome: Outcome)
 
@@ -43,6 +45,11 @@ pub fn Kept.note(edit self, finding: Finding, paths: [Text]) {
     :checked(test, unchanged, took, lines) => {
       reach = @add_line_sets(lines, paths)
       @checks[test] = Check { unchanged, took, reach }
+    }
+    :loaded(test, loads) => {
+      edit so_far = @checks[test].loads
+      so_far.files.add_all(loads.files)
+      if loads.is_unseen { so_far.is_unseen = true }
     }
     :tried(test, change, outcome) => {
       @checks[test].outcomes[ChangeName { path: paths[change.file], fault: change.fault }] = outcome
@@ -65,6 +72,19 @@ fn Kept.add_line_sets(edit self, lines: Set<Line>, paths: [Text]) -> List<Size> 
   }
 
   positions
+}
+
+// Forgets all that may not hold now that these test files have been edited, added or removed.
+pub fn Kept.forget(edit self, edited: Set<Text>) {
+  if edited.is_empty() { return }
+  @listings.retain((file, listing) => still_stands(file, listing.outcome, listing.loads, edited))
+  @checks.retain((test, check) => {
+    @listings.has(test.file) and still_stands(test.file, check.unchanged, check.loads, edited)
+  })
+}
+
+fn still_stands(file: Text, unchanged: Outcome, loads: Loads, edited: Set<Text>) -> Bool {
+  unchanged is :passed and not (edited.has(file) or loads.is_unseen or loads.files.has_any(edited))
 }
 
 // What's kept, with changes named by their positions in this command's list.

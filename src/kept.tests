@@ -3,7 +3,7 @@ import tasks
 import ./fake_suite { FakeSuite, FakeTest, change_at }
 import ./journal { Journal, Notebook }
 import ./ledger { Verdict }
-import ./suite { Suite }
+import ./suite { Loads, Suite }
 import ./survey
 import ./trials
 
@@ -82,11 +82,56 @@ test "a test that caught a change earlier is run first on those nearby" {
   expect Suite.runs.all(run => run.test == "strong")
 }
 
+fn loading(file: Text) -> Loads { Loads { files: Set.of([file]) } }
+
+test "an edit to a test file forgets the tests that may depend on it, and those set aside" {
+  Suite.tests = [
+    FakeTest { name: "apart", reaches: [0], loads: loading("test_other.py") },
+    FakeTest { name: "loads", reaches: [0], loads: loading("test_base.py") },
+    FakeTest { name: "loads late", reaches: [0], loads_if_changed: loading("test_base.py") },
+    FakeTest { name: "unseen", reaches: [0], loads: Loads { is_unseen: true } },
+    FakeTest { name: "broken", reaches: [0], good_runs: 0 },
+  ]
+
+  var kept = Kept.new()
+  _ = command(edit kept, [0])
+  (edited, listed, checked): (List<Text>, List<Text>, List<Text>) = each(
+    ([], ["test_bad.py", "test_good.py"], ["apart", "loads", "loads late", "unseen", "broken"]),
+    (["test_new.py"], ["test_good.py"], ["apart", "loads", "loads late"]),
+    (["test_new.py", "test_base.py"], ["test_good.py"], ["apart"]),
+    (["test_good.py"], [], []),
+  )
+
+  kept.forget(Set.of(edited))
+  expect kept.listings.keys() == listed and kept.checks.keys().map(test => test.name) == checked
+}
+
+test "a change whose catch is forgotten is open again, and kept passes aren't repeated" {
+  Suite.tests = [
+    FakeTest { name: "weak", reaches: [0] },
+    FakeTest {
+      name: "strong",
+      reaches: [0],
+      catches: [0],
+      takes: 2s,
+      loads: loading("test_base.py"),
+    },
+  ]
+
+  var kept = Kept.new()
+  expect command(edit kept, [0]) == [:caught(1)]
+  Suite.tests[1].catches = []
+  kept.forget(Set.of(["test_base.py"]))
+  Suite.runs = []
+  expect command(edit kept, [0]) == [:unnoticed] and Suite.runs.all(run => run.test == "strong")
+}
+
 type Response = misses_line | passes | fails_on_it | loops
 data Steady { responses: [Response; 4], is_broken: Bool }
 type Steadies = List<Steady> where it.size <= 4
 
-data Step { is_chosen: [Bool; 4], seconds: u8, jobs: u8 }
+// Each test loads a file of its own, and `rewrite` is an edit to one of those before the command.
+data Step { rewrite: (u8, Steady)?, is_chosen: [Bool; 4], seconds: u8, jobs: u8 }
 type Steps = List<Step> where it.size <= 6
 
 fn lines_where(steady: Steady, is_wanted: fn(Response) -> Bool) -> List<Size> {
@@ -96,6 +141,7 @@ fn lines_where(steady: Steady, is_wanted: fn(Response) -> Bool) -> List<Size> {
 fn fake_test(name: Text, steady: Steady) -> FakeTest {
   FakeTest {
     name,
+    loads: loading(name),
     reaches: lines_where(steady, response => response != :misses_line),
     catches: lines_where(steady, response => response == :fails_on_it),
     loops_on: lines_where(steady, response => response == :loops),
@@ -110,21 +156,28 @@ fn is_right(verdict: Verdict, steadies: [Steady], line: Size) -> Bool {
   verdict == if responses.has(:passes) { :unnoticed } else { :unreached }
 }
 
-test "a series of commands, each cut short anywhere, ends with a fresh one's verdicts" (
+test "a series of commands, edited between and cut short anywhere, ends with a fresh one's verdicts" (
   steadies: Steadies,
   steps: Steps,
 ) {
   Suite.tests = List.filled_by(steadies.size, at => fake_test("test {at}", steadies[at]))
   simulate(only: [], () => {
-    var kept = Kept.new()
+    var kept = Kept.new(), current = copy steadies[..]
     for step in steps {
+      if step.rewrite is some((at, steady)) and not current.is_empty() {
+        test = Int(at) % current.size
+        current[test] = steady
+        Suite.tests[test] = fake_test("test {test}", steady)
+        kept.forget(Suite.tests[test].loads.files)
+      }
+
       lines = all_lines.filter(line => step.is_chosen[line])
       time = 1s * (Int(step.seconds) % 20)
       for at, verdict in command(edit kept, lines, time, 1 + Int(step.jobs) % 4) {
-        expect verdict is :unfinished | :untried or is_right(verdict, steadies, lines[at])
+        expect verdict is :unfinished | :untried or is_right(verdict, current, lines[at])
       }
     }
 
-    for line, verdict in command(edit kept, all_lines) { expect is_right(verdict, steadies, line) }
+    for line, verdict in command(edit kept, all_lines) { expect is_right(verdict, current, line) }
   })
 }

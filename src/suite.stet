@@ -7,16 +7,20 @@ pub type Request =
   | trace(TestName)  // Runs a test on the unchanged code, and notes the lines that it reaches.
   | run(TestName, Change?)
 
+// The test files that a run loaded. If it started what can't be watched, it may have loaded any.
+pub data Loads { files: Set<Text> = Set(), is_unseen: Bool = false }
+
 // A file that could be listed counts as having passed.
 pub data Reply {
   outcome: Outcome,
   took: Duration,
   names: List<Text> = [],
   lines: Set<Line> = Set(),
+  loads: Loads = Loads {},
 }
 
 // What a reply says of a file's tests.
-pub data Listing { outcome: Outcome, names: List<Text> }
+pub data Listing { outcome: Outcome, names: List<Text>, loads: Loads = Loads {} }
 
 // Neither of these says anything about a test.
 pub type Trouble = interrupted | broken(message: Text)

@@ -106,7 +106,7 @@ fn list(file: Text, limit: Duration, earlier: Earlier) -> Listing {
 
   if earlier.listings.get(file) is some(known) { return known }
   reply = suite.ask(:list(file), limit)
-  listing = Listing { outcome: reply.outcome, names: reply.names }
+  listing = Listing { outcome: reply.outcome, names: reply.names, loads: reply.loads }
   Journal.note(:listed(file, listing))
   listing
 }
@@ -143,6 +143,8 @@ fn measure(name: TestName, changes: [Change], limit: Duration) -> Test {
   traced = suite.ask(:trace(name), limit + plain.took * max_trace_slowdown)
   reaches = ledger.changes_reached(changes, traced.lines)
   Journal.note(:checked(name, traced.outcome, plain.took, traced.lines))
+  Journal.note(:loaded(name, plain.loads))
+  Journal.note(:loaded(name, traced.loads))
   Test { name, unchanged: traced.outcome, took: plain.took, reaches }
 }
 

@@ -193,7 +193,7 @@ fn try_test(pick: Pick, index: Size, change: Change) {
   // without.
   claim before Board.record(_, _, _) { suite.ask(:run(pick.name, change), pick.limit) returned _ }
 
-  outcome = suite.ask(:run(pick.name, change), pick.limit).outcome
+  outcome = run_test(pick.name, change, pick.limit).outcome
   if outcome.is_alarm() {
     control = run_unchanged(pick)
     if control.outcome is not :passed { return }
@@ -206,7 +206,7 @@ fn try_test(pick: Pick, index: Size, change: Change) {
     }
 
     for _ in 0..repeats {
-      if suite.ask(:run(pick.name, change), limit).outcome.is_alarm() { continue }
+      if run_test(pick.name, change, limit).outcome.is_alarm() { continue }
       Board.record(index, pick.test, :wavered)
       Journal.note(:tried(pick.name, change, :wavered))
       recheck(pick)
@@ -241,8 +241,15 @@ fn run_unchanged(pick: Pick) -> Reply {
     }) and Board.record_unchanged(pick.test, result.outcome) called
   }
 
-  reply = suite.ask(:run(pick.name, none), pick.limit)
+  reply = run_test(pick.name, none, pick.limit)
   Board.record_unchanged(pick.test, reply.outcome)
   if reply.outcome is not :passed { Journal.note(:set_aside(pick.name, reply.outcome)) }
+  reply
+}
+
+// With a change, a test may take another path, and load a file that it doesn't otherwise.
+fn run_test(name: TestName, change: Change?, limit: Duration) -> Reply {
+  reply = suite.ask(:run(name, change), limit)
+  Journal.note(:loaded(name, reply.loads))
   reply
 }
