@@ -21,7 +21,7 @@ class Series(Case):
         super().setUp()
         self.options = ["--keep", str(self.outside / "kept"), "-j", "1"]
         self.write("app.py", "".join(f"def f{n}():\n    return {n}\n" for n in range(12)))
-        tests = (f"def test_{n}():\n    sleep(0.2)\n    assert app.f{n}() == {n}\n" for n in range(12))
+        tests = (f"def test_{n}(): sleep(0.2); assert app.f{n}() == {n}\n" for n in range(12))
         self.write("test_app.py", "import app\nfrom time import sleep\n" + "".join(tests))
 
     def test_short_commands_add_up(self):

@@ -47,7 +47,18 @@ fn with_folders_above(path: Str) -> List<Text> {
   paths
 }
 
-pub fn Contents.has(self, path: Str) -> Bool { @entries.has(path) }
+// Returns `edited`, along with all that's beside or below a new file that has one of these names.
+pub fn Contents.with_all_under_new(self, names: [Str], edited: Set<Text>) -> Set<Text> {
+  var affected = edited
+  for path in edited {
+    name = project.file_name(path)
+    if @entries.has(path) or not names.has(name) { continue }
+    folder = path.trim_suffix(name)
+    affected.extend(@entries.keys().filter(other => other.starts_with(folder)))
+  }
+
+  affected
+}
 
 // Whether something is there, and it isn't just for the tests.
 fn Contents.has_other_at(self, path: Str) -> Bool {

@@ -61,3 +61,12 @@ test "the top folder's name only matters if it's a package" {
   package = Project { files: [file("__init__.py")] }
   expect summed_up(package, "moved").difference_from(summed_up(package)) == :other("../moved")
 }
+
+test "a new file that's loaded unasked affects its own folder, and those below it" {
+  paths: List<Text> = ["a/test_a.py", "a/b/test_b.py", "a/b/__init__.py", "ab/test_c.py"]
+  earlier = summed_up(Project { files: paths.map(path => file(path)) })
+  (edited, others): (Text, List<Text>) =
+    each(("a/__init__.py", paths[..3]), ("a/b/__init__.py", []), ("a/test__init__.py", []))
+
+  expect earlier.with_all_under_new(["__init__.py"], Set.of([edited])) == Set.of(others + [edited])
+}

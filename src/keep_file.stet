@@ -29,7 +29,18 @@ pub fn KeepFile.load(self, client: Project) -> Kept {
   }
 
   match @contents.difference_from(earlier.contents) {
-    :only_tests(paths) => if paths.is_empty() { earlier.kept } else { Kept.new() }
+    :only_tests(edited) => {
+      // No test can have loaded a file that's new, but those in its folder will load these unasked.
+      unasked: List<Str> = if @settings.pytest {
+        ["__init__.py", "conftest.py"]
+      } else {
+        ["__init__.py"]
+      }
+
+      var standing = earlier.kept
+      standing.forget(earlier.contents.with_all_under_new(unasked, edited))
+      standing
+    }
     :other(path) => {
       messages.say("forgot all the kept results, since {path} differs")
       Kept.new()

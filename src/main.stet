@@ -199,6 +199,7 @@ fn investigate(options: Options) -> Results {
         project: client,
         original,
         max_memory: options.memory << 20,
+        watched_files: if keep is none { Set() } else { Set.of(files) },
       }
 
       tasks.limit_waits(options.time, () => {

@@ -9,7 +9,7 @@ import ./changes { Line }
 import ./copies
 import ./ledger { Outcome }
 import ./project { Project }
-import ./suite { Reply, Request, Suite, Trouble }
+import ./suite { Loads, Reply, Request, Suite, Trouble }
 import ./tokens
 
 const helpers = embed "python/"
@@ -29,6 +29,8 @@ pub data Python {
   max_memory: Int,
   // Whether the kernel keeps each run from changing the original. A run that can't have that fails.
   is_fenced: Bool = true,
+  // The test files, if each run is to say which of them it loaded.
+  watched_files: Set<Text> = Set(),
 }
 
 // What python/break_it_runner.py writes.
@@ -113,7 +115,9 @@ fn Python.ask_in(self, folder: Path, request: Request, limit: Duration) -> Reply
   answer = read_answer(top)
   outcome = outcome_of(ending, answer)
   names = if outcome is :passed and answer is some(given) { given.tests } else { [] }
-  Reply { outcome, took, names, lines: parse_trace(@project, read_if_written(top, "trace")) }
+  lines = parse_trace(@project, read_if_written(top, "trace"))
+  loads = parse_loads(@watched_files, read_if_written(top, "loads"))
+  Reply { outcome, took, names, lines, loads }
 }
 
 // Gives a run's folder what the runner needs.
@@ -150,6 +154,7 @@ fn Python.arguments(self, folder: Str, request: Request) -> List<Text> {
   arguments.append(["--copy={folder}/{@copy_name()}", "--original={@original}"])
   if @is_fenced { arguments.push("--fence") }
   if @uses_pytest { arguments.push("--pytest") }
+  if not @watched_files.is_empty() { arguments.push("--loads={folder}/loads") }
   arguments.append(match request {
     :list(file) => ["--file={file}"]
     :trace(test) => ["--file={test.file}", "--test={test.name}", "--trace={folder}/trace"]
@@ -255,4 +260,16 @@ fn parse_trace(project: Project, trace: [u8]) -> Set<Line> {
   }
 
   lines
+}
+
+// `note_loads` in python/break_it_trace.py describes the records.
+fn parse_loads(watched_files: Set<Text>, log: [u8]) -> Loads {
+  var loads = Loads {}
+  for record in log.split(0) {
+    path = system.decode_file_name(record.strip_prefix("* ") else continue)
+    if path.is_empty() { loads.is_unseen = true }
+    if watched_files.has(path) { loads.files.add(path) }
+  }
+
+  loads
 }

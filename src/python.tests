@@ -1,5 +1,6 @@
 import ./changes { Line }
 import ./project { File, Project }
+import ./suite { Loads }
 
 test "a process that ends without an answer, or badly after one, has failed" {
   answer = Answer { status: :passed }
@@ -30,4 +31,11 @@ test "a star stands for every line of a file, or of all the code" {
   first = [Line { file: 0, number: 1 }, Line { file: 0, number: 2 }]
   expect parse_trace(project, "* a.py\u{0}* made.py\u{0}").keys() == first
   expect parse_trace(project, "* \u{0}").keys() == first[..] + [Line { file: 1, number: 1 }]
+}
+
+test "a log of loads gives the test files in it, and whether there may be more" {
+  watched: Set<Text> = Set.of(["test_a.py", "test b.py"])
+  expect parse_loads(watched, "* a.py\u{0}* test b.py\u{0}")
+    == Loads { files: Set.of(["test b.py"]) }
+  expect parse_loads(watched, "* \u{0}") == Loads { is_unseen: true }
 }

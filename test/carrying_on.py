@@ -19,7 +19,7 @@ class CarryingOn(Case):
         self.options = ["--keep", str(self.folder / "kept"), "-j", "1"]
 
     def write_test_that_hangs(self, condition):
-        """`test_x` catches the first change. Then `test_y` hangs, for as long as a marker exists."""
+        """`test_x` catches the first change. Then `test_y` hangs while a marker exists."""
         self.marker, self.hanging = self.outside / "marker", self.outside / "hanging"
         self.marker.touch()
         self.write("app.py", "x = 1\ny = 2\n")
@@ -45,7 +45,7 @@ class CarryingOn(Case):
         process.send_signal(signal.SIGINT)
         self.assertIn("2 changes: 1 caught", self.finish(process, -signal.SIGINT))
         report = self.report(*self.options, "--time=1ms", exit_code=1)
-        self.assertIn("Kept from earlier: 2 tests.\n2 tests: 2 reliable.\n2 changes: 1 caught", report)
+        self.assertIn("earlier: 2 tests.\n2 tests: 2 reliable.\n2 changes: 1 caught", report)
 
     def test_after_being_killed_while_checking_tests(self):
         self.write_test_that_hangs("True")

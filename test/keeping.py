@@ -40,7 +40,8 @@ class Keeping(Case):
         self.write_logging_project()
         self.kept.touch()
         first = self.keep(exit_code=1)
-        self.assertEqual(first.replace("Kept from earlier: 0 tests.\n", ""), self.report(exit_code=1))
+        plain = self.report(exit_code=1)
+        self.assertEqual(first.replace("Kept from earlier: 0 tests.\n", ""), plain)
         runs = self.log.read_text()
 
         self.project = self.project.rename(self.outside / "moved")

@@ -329,7 +329,7 @@ def try_fence(scratch, answer_path):
 
 def main():
     parser = argparse.ArgumentParser()
-    for option in ("copy", "original", "scratch", "answer", "file", "test", "trace"):
+    for option in ("copy", "original", "scratch", "answer", "file", "test", "trace", "loads"):
         parser.add_argument("--" + option)
     for flag in ("pytest", "fence", "try-fence"):
         parser.add_argument("--" + flag, action="store_true")
@@ -348,6 +348,8 @@ def main():
     os.environ["BREAK_IT_ORIGINAL"] = options.original
     if options.trace:
         os.environ["BREAK_IT_TRACE"] = os.path.realpath(options.trace)
+    if options.loads:
+        os.environ["BREAK_IT_LOADS"] = os.path.realpath(options.loads)
     os.environ["TMPDIR"] = os.path.realpath(options.scratch)
     folders_of_this_run.update({copy: ".", os.environ["TMPDIR"]: "$TMPDIR"})
     break_it_trouble.clear()

@@ -14,7 +14,7 @@ import threading
 from os import O_APPEND, O_CREAT, O_WRONLY, close, open as open_descriptor, write
 from sys import gettrace
 
-from break_it_paths import as_bytes, path_below
+from break_it_paths import as_bytes, is_within, path_below, real_entry, real_path
 from break_it_programs import may_hide_lines
 from break_it_trouble import note_if_disk_failed
 
@@ -72,6 +72,26 @@ class Log:
         for path in list(self.unrecorded_files):
             self.record("*", path)
             self.unrecorded_files.discard(path)
+
+
+def note_loads(copy, log_path, settings):
+    """Keeps another log, of the files that a run loads. It's quick, so any run can have it.
+
+    Each record has a star for its number, and an empty path means that any file may be loaded.
+    """
+    log = Log(log_path)
+
+    def on_audit(event, arguments):
+        if event == "exec":
+            name = getattr(arguments[0], "co_filename", "<")
+            # Both a link and what it leads to may be test files.
+            for path in () if name.startswith("<") else {real_entry(name), real_path(name)}:
+                if path != copy and is_within(copy, path):
+                    log.record("*", path[len(copy) + 1 :])
+        elif may_hide_lines(event, arguments, settings):
+            log.record("*", "")
+
+    sys.addaudithook(on_audit)
 
 
 def start(copy, log_path):

@@ -11,6 +11,7 @@ import break_it_trace
 from break_it_paths import (
     as_text, exists, is_folder, is_within, join, path_below, real_entry, real_path,
 )
+from break_it_programs import SETTINGS
 
 __builtins__ = dict(vars(builtins))  # A mock of `open` or `isinstance` won't reach this copy.
 
@@ -48,6 +49,9 @@ def start():
     copy = os.environ.get("BREAK_IT_COPY")
     if copy:
         guard_original(os.environ["BREAK_IT_ORIGINAL"], copy)
+        if "BREAK_IT_LOADS" in os.environ:
+            settings = {*SETTINGS, "BREAK_IT_LOADS"} & os.environ.keys()
+            break_it_trace.note_loads(copy, os.environ["BREAK_IT_LOADS"], settings)
         if "BREAK_IT_TRACE" in os.environ:
             break_it_trace.start(copy, os.environ["BREAK_IT_TRACE"])
 
