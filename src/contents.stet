@@ -49,6 +49,8 @@ fn with_folders_above(path: Str) -> List<Text> {
 
 // Returns `edited`, along with all that's beside or below a new file that has one of these names.
 pub fn Contents.with_all_under_new(self, names: [Str], edited: Set<Text>) -> Set<Text> {
+  claim every path in edited { result.has(path) }
+
   var affected = edited
   for path in edited {
     name = project.file_name(path)
@@ -65,7 +67,26 @@ fn Contents.has_other_at(self, path: Str) -> Bool {
   @entries.get(path) is some(entry) and not entry.is_for_tests
 }
 
+spec fn Contents.differs_at(self, path: Text, other: Contents) -> Bool {
+  @entries.get(path)?.content != other.entries.get(path)?.content
+}
+
+spec fn Contents.is_for_tests_or_absent(self, path: Text) -> Bool {
+  @entries.get(path)?.is_for_tests != false
+}
+
 pub fn Contents.difference_from(self, earlier: Contents) -> Difference {
+  // No difference is missed or made up, and none outside the tests passes for one inside them.
+  claim match result {
+    :only_tests(paths) => every path: Text {
+      paths.has(path) == @differs_at(path, earlier)
+        and (not paths.has(path)
+          or (@is_for_tests_or_absent(path) and earlier.is_for_tests_or_absent(path)))
+    }
+    :other(path) => @differs_at(path, earlier)
+      and not (@is_for_tests_or_absent(path) and earlier.is_for_tests_or_absent(path))
+  }
+
   var paths = Set<Text>()
   for path in @entries.keys() + earlier.entries.keys() {
     if @entries.get(path)?.content == earlier.entries.get(path)?.content { continue }

@@ -21,6 +21,23 @@ fn KeepFile.unusable(self, reason: Str) -> Unusable {
 
 // Returns the results that still stand.
 pub fn KeepFile.load(self, client: Project) -> Kept {
+  claim never uses files except [files.read]
+
+  // Other settings are refused. Nothing is used if more than test files has changed, and otherwise
+  // nothing that those files may affect.
+  claim if succeeds {
+    any KeepFile.read returned found {
+      if found is some(earlier) {
+        earlier.settings == @settings and match @contents.difference_from(earlier.contents) {
+          :only_tests(edited) => result.is_unaffected_by(edited)
+          :other(_) => identical(result, Kept.new())
+        }
+      } else {
+        identical(result, Kept.new())
+      }
+    }
+  }
+
   earlier = (@read(client) catch io.Error(cause) { fail @unusable("{cause.reason}") })
     else return Kept.new()
 
@@ -87,6 +104,9 @@ const time_between_saves = 2s
 // Saves the journal before, during and after `work`. If the first save fails, `work` isn't begun.
 // If a later one does, `work` is interrupted, and the reason is returned with its result.
 pub fn while_saving<T: Owned, E>(keep: KeepFile?, work: fn() -> T fails E) -> (T, Text?) {
+  // It never keeps quiet about a save that failed.
+  claim if succeeds and keep is not none and result.1 is none { last KeepFile.save returned _ }
+
   file = keep else return (work(), none)
   file.save()
 
@@ -113,6 +133,14 @@ fn KeepFile.try_to_save(self) -> Text? {
 // The file is replaced all at once, so it's whole whenever the command is killed. Neither the
 // deadline nor a signal stops that.
 fn KeepFile.save(self) {
+  // Only this file is written, and only just after it was seen to be outside the project.
+  claim before io.save(path, _, _) {
+    path.bytes == @path.bytes and last KeepFile.is_inside_project returned false
+  }
+
+  claim never uses files except [files.read, io.save]
+  claim if succeeds { io.save returned _ }
+
   tasks.uncanceled(forever, () => {
     // A link may have been changed since the last look.
     if @is_inside_project() { fail @unusable("it's inside the project") }

@@ -76,6 +76,28 @@ fn Kept.add_line_sets(edit self, lines: Set<Line>, paths: [Text]) -> List<Size> 
 
 // Forgets all that may not hold now that these test files have been edited, added or removed.
 pub fn Kept.forget(edit self, edited: Set<Text>) {
+  claim @is_unaffected_by(edited)
+
+  // Nothing else is forgotten, and what's left is as it was.
+  claim every file: Text {
+    if (old @listings).get(file) is some(listing)
+        and not may_be_stale(file, listing.outcome, listing.loads, edited) {
+      identical(@listings.get(file), (old @listings).get(file))
+    } else {
+      not @listings.has(file)
+    }
+  }
+
+  claim every test: TestName {
+    if (old @checks).get(test) is some(check)
+        and (edited.is_empty() or @listings.has(test.file))
+        and not may_be_stale(test.file, check.unchanged, check.loads, edited) {
+      identical(@checks.get(test), (old @checks).get(test))
+    } else {
+      not @checks.has(test)
+    }
+  }
+
   if edited.is_empty() { return }
   @listings.retain((file, listing) => still_stands(file, listing.outcome, listing.loads, edited))
   @checks.retain((test, check) => {
@@ -83,15 +105,38 @@ pub fn Kept.forget(edit self, edited: Set<Text>) {
   })
 }
 
+// Whether a listing or a test is in an edited file, loaded one, may have, or was set aside.
+spec fn may_be_stale(file: Text, unchanged: Outcome, loads: Loads, edited: Set<Text>) -> Bool {
+  any path in edited {
+    path == file or loads.files.has(path) or loads.is_unseen or unchanged is not :passed
+  }
+}
+
+pub spec fn Kept.is_unaffected_by(self, edited: Set<Text>) -> Bool {
+  (every file, listing in @listings {
+    not may_be_stale(file, listing.outcome, listing.loads, edited)
+  })
+    and every test, check in @checks {
+      not may_be_stale(test.file, check.unchanged, check.loads, edited)
+    }
+}
+
 fn still_stands(file: Text, unchanged: Outcome, loads: Loads, edited: Set<Text>) -> Bool {
   unchanged is :passed and not (edited.has(file) or loads.is_unseen or loads.files.has_any(edited))
 }
 
 // What's kept, with changes named by their positions in this command's list.
-pub data Earlier {
-  listings: Map<Text, Listing> = Map(),
-  tests: Map<TestName, Test> = Map(),
+pub type Earlier {
+  pub readonly listings: Map<Text, Listing> = Map(),
+  pub readonly tests: Map<TestName, Test> = Map(),
   outcomes: Map<TestName, Map<Size, Outcome>> = Map(),
+}
+  claim every name, test in @tests { test.name == name }
+
+pub fn Earlier.nothing() -> Earlier { Earlier {} }
+
+pub spec fn Earlier.outcome(self, test: TestName, change: Size) -> Outcome? {
+  @outcomes.get(test)?.get(change)
 }
 
 pub fn Kept.recall(self, paths: [Text], changes: [Change]) -> Earlier {
@@ -130,6 +175,17 @@ fn outcomes_by_position(check: Check, positions: Map<ChangeName, Size>) -> Map<S
 
 // Gives each of a survey's tests its earlier results against the changes.
 pub fn Earlier.added_to(self, take ledger: Ledger) -> Ledger {
+  claim identical(result.tests, (old ledger).tests)
+  claim result.has_every_test == (old ledger).has_every_test
+
+  // No test is given another's result, or one against another change.
+  claim every change: Size, test: Size {
+    if result.outcomes.get((change, test)) is some(outcome) {
+      (old ledger).outcomes.get((change, test)) == outcome
+        or (test < result.tests.size and @outcome(result.tests[test].name, change) == outcome)
+    }
+  }
+
   var whole = ledger
   for test in 0..whole.tests.size {
     for change, outcome in (@outcomes.get(whole.tests[test].name) else continue) {

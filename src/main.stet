@@ -12,7 +12,7 @@ import ./contents { Contents }
 import ./copies
 import ./journal { Journal, Notebook }
 import ./keep_file { KeepFile, Unusable }
-import ./kept { Earlier }
+import ./kept { Earlier, Kept }
 import ./messages
 import ./project { Project }
 import ./python { Python }
@@ -119,8 +119,11 @@ fn warn_of_no_fence(reason: Str) {
 fn investigate(options: Options) -> Results {
   // An index means the same change in the survey, the trials and the report.
   claim before trials.run(tried, ledger, _) {
-    any survey.run(_, surveyed, _, _) returned found {
-      surveyed == tried and identical(found.ledger, ledger)
+    any survey.run(_, surveyed, _, _, earlier) returned found {
+      surveyed == tried
+        and any Earlier.added_to(added, base) returned whole {
+          identical(added, earlier) and identical(base, found.ledger) and identical(whole, ledger)
+        }
     }
   }
 
@@ -130,6 +133,23 @@ fn investigate(options: Options) -> Results {
         and identical(found.ledger, result.ledger)
         and found.failure == result.failure
     }
+  }
+
+  // Whatever is used from earlier still stands, and is recalled for these changes.
+  claim before survey.run(_, surveyed, _, _, earlier) {
+    if options.keep is none {
+      identical(earlier, Earlier.nothing())
+    } else {
+      any KeepFile.load returned standing {
+        any Kept.recall(from, _, against) returned recalled {
+          identical(from, standing) and against == surveyed and identical(recalled, earlier)
+        }
+      }
+    }
+  }
+
+  claim if succeeds and options.keep is not none and result.unsaved is none {
+    last KeepFile.save returned _
   }
 
   // Once the trials have begun, there are results, whatever goes wrong.
@@ -142,17 +162,20 @@ fn investigate(options: Options) -> Results {
     }
   }
 
-  claim before survey.run(files, _, _, _) {
+  claim before survey.run(files, _, _, _, _) {
     any Selection.test_files returned found { found == files }
   }
 
   // Each run copies the project in which the changes were found.
-  claim before Python.ask_in(runner, _, _, _) {
+  claim before run_tests(_, runner, _, _, _) {
     any Selection.changes(_, searched) returned _ { searched == runner.project }
   }
 
   // No test is run without the fence unless the user has been warned.
-  claim before Python.ask_in(runner, _, _, _) { runner.is_fenced or warn_of_no_fence called }
+  claim before run_tests(_, runner, _, _, _) { runner.is_fenced or warn_of_no_fence called }
+
+  // Only run_tests runs a test, and it keeps to the runner that it's given.
+  claim never uses Python.ask_in except [run_tests]
 
   root = options.project.path()
   if io.is_within(copies.home(), root) {
@@ -182,7 +205,7 @@ fn investigate(options: Options) -> Results {
     contents: Contents.of(client, project.file_name(original), files),
   })
 
-  var earlier = Earlier {}, notebook = Notebook.closed()
+  var earlier = Earlier.nothing(), notebook = Notebook.closed()
   if keep is some(file) {
     standing = file.load(client)
     paths = client.files.map(each => each.path)
@@ -204,13 +227,10 @@ fn investigate(options: Options) -> Results {
 
       tasks.limit_waits(options.time, () => {
         runner.is_fenced = can_fence(runner, options.test_time)
-        with Suite = runner {
-          (results, unsaved) =
-            keep_file.while_saving(keep, () => run_tests(options, client, files, changes, earlier))
-          kept_tests =
-            keep.map(_ => results.ledger.tests.count(test => earlier.tests.has(test.name)))
-          Results { ..results, kept_tests, unsaved }
-        }
+        (results, unsaved) =
+          keep_file.while_saving(keep, () => run_tests(options, runner, files, changes, earlier))
+        kept_tests = keep.map(_ => results.ledger.tests.count(test => earlier.tests.has(test.name)))
+        Results { ..results, kept_tests, unsaved }
       })
     })
   }
@@ -218,15 +238,21 @@ fn investigate(options: Options) -> Results {
 
 fn run_tests(
   options: Options,
-  client: Project,
+  runner: Python,
   files: [Text],
   changes: [Change],
   earlier: Earlier,
 ) -> Results {
+  claim before Python.ask_in(asked, _, _, _) {
+    asked.project == runner.project and asked.is_fenced == runner.is_fenced
+  }
+
   jobs = options.jobs else cores.count()
-  surveyed = survey.run(files, changes, jobs, options.test_time, earlier)
-  Tried { ledger, failure } = trials.run(changes, earlier.added_to(surveyed.ledger), jobs)
-  Results { project: client, changes, ledger, unloaded: surveyed.unloaded, failure }
+  with Suite = runner {
+    surveyed = survey.run(files, changes, jobs, options.test_time, earlier)
+    Tried { ledger, failure } = trials.run(changes, earlier.added_to(surveyed.ledger), jobs)
+    Results { project: runner.project, changes, ledger, unloaded: surveyed.unloaded, failure }
+  }
 }
 
 fn run(options: Options) -> u8 {
@@ -240,20 +266,27 @@ fn run(options: Options) -> u8 {
 
   claim if succeeds { io.write_stdout returned _ }
 
-  // A failure in the trials is never passed over, and doesn't cost the report.
+  // A failure in the trials or in saving is never passed over, and doesn't cost the report.
   claim after investigate returned _ { io.write_stdout called }
   claim if succeeds {
-    any investigate returned results { results.failure is none }
+    any investigate returned results { results.failure is none and results.unsaved is none }
   }
 
   // Ctrl-C ends the work just as the deadline does, so there's still a report.
   (results, received) =
     sockets.until_signal([:int, :term, :hup], cleanup_time, () => investigate(options))
   io.write_stdout(results.text())
-  if results.unsaved is some(reason) { messages.say(reason) }
-  if received is some(signal) { Signals.exit_with_signal(signal) }
-  if results.failure is some(message) { fail Refusal { message } }
-  if results.unsaved is not none { return 2 }
+  if received is some(signal) {
+    if results.unsaved is some(reason) { messages.say(reason) }
+    Signals.exit_with_signal(signal)
+  }
+
+  if results.failure is not none or results.unsaved is not none {
+    fail Refusal {
+      message: [results.failure, results.unsaved].filter_map(reason => reason).join(", and "),
+    }
+  }
+
   if results.ledger.has_every_test
       and results.ledger.tests.all(test => test.unchanged is not :passed) {
     fail Refusal { message: "no test passes on the unchanged code" }

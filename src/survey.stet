@@ -21,7 +21,7 @@ pub fn run(
   changes: [Change],
   jobs: Int,
   limit: Duration,
-  earlier: Earlier = Earlier {},
+  earlier: Earlier = Earlier.nothing(),
 ) -> Survey {
   // The ledger says that it has every test only if each file was listed, and each name is in it.
   claim if succeeds and result.ledger.has_every_test {

@@ -163,6 +163,17 @@ fn try_test(pick: Pick, index: Size, change: Change) {
     }
   }
 
+  // What's kept is just what's recorded.
+  claim before Journal.note(finding) {
+    if finding is :tried(name, planted, outcome) {
+      name == pick.name and planted == change and Board.record(index, pick.test, outcome) called
+    }
+  }
+
+  claim after Board.record(_, _, outcome) returned _ {
+    Journal.note(:tried(pick.name, change, outcome)) called
+  }
+
   // A test hasn't passed if it ever did anything else with this change.
   claim before Board.record(_, _, outcome) {
     if outcome is :passed {
@@ -239,6 +250,11 @@ fn run_unchanged(pick: Pick) -> Reply {
     (any suite.ask(request, _) returned reply {
       request == :run(pick.name, none) and reply.outcome == result.outcome
     }) and Board.record_unchanged(pick.test, result.outcome) called
+  }
+
+  // It's set aside in what's kept too.
+  claim if succeeds and result.outcome is not :passed {
+    Journal.note(:set_aside(pick.name, result.outcome)) called
   }
 
   reply = run_test(pick.name, none, pick.limit)
