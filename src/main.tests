@@ -1,5 +1,5 @@
 // These tests run the real main on a simulated machine. The scripts in test/ use a real Python.
-import server/scenarios { CommandResult, check_concurrent, run_command }
+import server/scenarios { CommandResult, check_concurrent, read_file, run_command, write_file }
 
 fn with_tool(scene: fn()) {
   files: List<(Str, [u8])> = [
@@ -91,4 +91,22 @@ test "if the fence can't be shown to work, it says so first" with scenarios {
 
 test "a command isn't upset by another that starts and ends at any point of it" with scenarios {
   with_tool(() => check_concurrent("client", "client"))
+}
+
+test "results aren't kept inside the project, or in a file of someone's own" with scenarios {
+  with_tool(() => {
+    expect run_command("client --keep client/kept")
+      == refusal("can't keep results in client/kept: it's inside the project")
+    expect read_file("client/kept") is none
+
+    write_file("notes.txt", "Ask about the refunds.\n")
+    expect run_command("client --keep notes.txt")
+      == refusal("can't keep results in notes.txt: it's damaged, or isn't one of this program's")
+    expect read_file("notes.txt") == "Ask about the refunds.\n"
+  })
+}
+
+test "two commands that use one file at once leave it usable" with scenarios {
+  set_time_limit(120s)
+  with_tool(() => check_concurrent("client --keep kept", "client --keep kept"))
 }

@@ -12,7 +12,7 @@ FILES, FUNCTIONS, CHANGES_IN_A_FUNCTION = 1000, 25, 4
 
 
 class Large(Case):
-    def test_a_hundred_thousand_changes(self):
+    def write_a_hundred_thousand_changes(self):
         code = "".join(f"def f{n}(a):\n    return a < {n}\n" for n in range(FUNCTIONS))
         for number in range(FILES):
             self.write(f"app/m{number}.py", code)
@@ -23,6 +23,8 @@ class Large(Case):
                     assert importlib.import_module(f"app.m{{number}}").f9(0)
             """)
 
+    def test_a_hundred_thousand_changes(self):
+        self.write_a_hundred_thousand_changes()
         started = time.monotonic()
         report = self.report("--time=6s", exit_code=1)
         self.assertLess(time.monotonic() - started, 30)
@@ -30,6 +32,16 @@ class Large(Case):
         caught = int(re.search(rf"{total:,} changes: (\d+) caught", report)[1])
         self.assertEqual(report.count("«"), total - caught)
         self.assertIn("Never tried: time ran out", report)
+
+    def test_results_are_kept_for_a_hundred_thousand_changes(self):
+        self.write_a_hundred_thousand_changes()
+        keep = ["--keep", str(self.outside / "kept")]
+        self.assertIn("100 changes: 2 caught", self.report(*keep, "--only=app/m0.py", exit_code=1))
+
+        started = time.monotonic()
+        report = self.report(*keep, "--time=1ms", exit_code=1)
+        self.assertLess(time.monotonic() - started, 30)
+        self.assertIn("earlier: 1 test.\n1 test: 1 reliable.\n100,000 changes: 2 caught", report)
 
     def test_a_table_of_many_lines_does_not_hold_up_the_tests(self):
         self.write("app.py", "x = 1")

@@ -60,5 +60,15 @@ class WithPytest(Case):
         report = self.report("--pytest", exit_code=0, PYTHONPATH=str(self.outside))
         self.assertIn("1 change: 1 caught", report)
 
+    def test_a_new_conftest_forgets_the_kept_tests_in_its_folder(self):
+        self.write("app.py", "x = 1")
+        for folder in "ab":
+            self.write(f"{folder}/test_app.py", "import app\ndef test_x(): assert app.x == 1")
+        options = ["--pytest", "--tests=a", "--tests=b", "--keep", str(self.outside / "kept")]
+        self.report(*options, exit_code=0, PYTHONPATH=str(self.outside))
+        self.write("a/conftest.py", "")
+        report = self.report(*options, exit_code=0, PYTHONPATH=str(self.outside))
+        self.assertIn("Kept from earlier: 1 test.\n2 tests: 2 reliable.", report)
+
 
 unittest.main()
