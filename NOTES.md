@@ -2,10 +2,10 @@
 
 ## Open questions about the spec
 
-- **Should adding a test file forget the tests that would now load it?** The ticket forgets those that
-  *loaded* it, and none can have, but it also wants the verdicts of a fresh command. We forget the
-  tests in and below the folder of a new `__init__.py`, or with `--pytest` a new `conftest.py`. We
-  keep a test that looked for the file in vain, or whose import the new file would now hide.
+- **Should adding a test file forget the tests that would now load it?** The ticket forgets those
+  that *loaded* it, and none can have, but it also wants the verdicts of a fresh command. We forget
+  the tests in and below the folder of a new `__init__.py`, or with `--pytest` a new `conftest.py`.
+  We keep a test that looked for the file in vain, or whose import the new file would now hide.
 - **Is renaming the project's top folder only a move?** We say yes, unless it has an `__init__.py`.
   Then the name is the package's, which imports and tests' names use, so everything is forgotten.
 
@@ -57,9 +57,9 @@
 - A change with only some of its tests run when time is up is listed as unfinished. A run that the
   deadline interrupts counts for nothing, and nor does a failure that hasn't been repeated yet. So
   if that was its first test, the change was never tried.
-- The command has failed, and not the test, if the interpreter ends before the test begins, or if the
-  disk can't take a run's answer or trace, even when it's the changed code that filled it. Before the
-  trials, such a failure gives no report. After that, the report says that time ran out.
+- The command has failed, and not the test, if the interpreter ends before the test begins, or if
+  the disk can't take a run's answer or trace, even when it's the changed code that filled it.
+  Before the trials, such a failure gives no report. After that, the report says that time ran out.
 - No change is tried until every test has been run on the unchanged code.
 - A test that exits or crashes before it gives a result has failed, even with exit code 0.
 - A `test*.py` that mentions `TestCase`, `self.assert` or `load_tests` holds tests too. In a folder
@@ -78,11 +78,11 @@
   anything inside a string.
 - Copies leave out version control, caches, `node_modules` and virtual environments. With a message,
   they leave out pipes, sockets, and links that don't lead to something in the project.
-- Imports look in the copy's top folder and its `src`, and in the copy's version of any folder of the
-  project that's on Python's path. A test that still runs the original code is set aside.
-- A program that tries to change the original is told that it's read-only. That covers modes, owners,
-  times and attributes too, making a hard link to one of its files, writing through a hard link that
-  was already there, and renaming a folder above it.
+- Imports look in the copy's top folder and its `src`, and in the copy's version of any folder of
+  the project that's on Python's path. A test that still runs the original code is set aside.
+- A program that tries to change the original is told that it's read-only. That covers modes,
+  owners, times and attributes too, making a hard link to one of its files, writing through a hard
+  link that was already there, and renaming a folder above it.
 - Inside the fence, core dumps start turned off, and a call of `PR_SET_DUMPABLE` to hide a program's
   memory does nothing. io_uring, and system calls that are newer than Linux 6.17, look as if the
   kernel lacked them.
@@ -109,8 +109,8 @@
   rules by which a test is forgotten.
 - `--python` and `--tests` are compared as they're written, and in order. So `--python python3`
   differs from no `--python`. The other settings are compared by value, even if the project changed.
-- FILE is also inside the project if it's a hard link to a file that's copied, or a link that lies in
-  the project and leads out. One that isn't a plain file, such as `/dev/null`, is refused.
+- FILE is also inside the project if it's a hard link to a file that's copied, or a link that lies
+  in the project and leads out. One that isn't a plain file, such as `/dev/null`, is refused.
 - A failure before the trials gives no report, but what was learned until then is saved.
 - If the last save fails, that's a failure midway too. After a signal, the command gives the reason
   and still ends by that signal.

@@ -40,8 +40,43 @@ full disk. It then gives the reason, and exits with 2.
 | `--pytest` | Runs the tests with pytest | unittest, and plain `test_` functions |
 | `--test-time` | How long a test may take on the unchanged code. It gets longer while it's traced | `1m` |
 | `--memory` | How many megabytes a test's process may use | `4096` |
+| `--keep FILE` | Where to keep the results, and carry on from them | nothing is kept |
 
 An `--only` or `--tests` pattern that matches no Python file in the project is refused.
+
+## Carrying on
+
+With `--keep FILE`, a command does only the work that earlier ones left, and its report and exit
+code cover old and new results together. Here one test is added while pairing:
+
+    out/break-it example --keep shop.kept
+    printf 'import shop\ndef test_edge(): assert shop.shipping(5000) == 0\n' > example/tests/test_edge.py
+    out/break-it example --keep shop.kept
+
+```
+…
+Kept from earlier: 3 tests.
+5 tests: 4 reliable.
+16 changes: 12 caught (1 by a run that had to be stopped), 1 unnoticed, 3 reached by no reliable test.
+```
+
+**Deleting FILE starts afresh.** `--time`, `--jobs` and `--only` may differ each time, and FILE
+keeps the results that `--only` leaves out. It's saved every 2 seconds and before the report, so a
+command that's killed loses little. If a save fails, the command stops, reports and exits with 2.
+
+| What differs in the copies | What's forgotten |
+|-|-|
+| Only test files, whether edited, added or removed | The tests in those files, those that loaded one, those that count as reaching the whole project, and those that were set aside |
+| Anything else | Everything, and one such path is named |
+
+File times don't matter, and nor does where the project is. The command refuses, and leaves FILE as
+it was, if FILE is inside the project, can't be written, is damaged or isn't this program's, or was
+made with another `--python`, `--tests`, `--pytest`, `--test-time`, `--memory` or hash seed.
+
+Some changes go unseen, so delete FILE after one of these:
+- Nothing outside the copies is compared, such as installed packages.
+- A test that only reads another test file's text hasn't loaded it. Nor has one that looked for a
+  test file before it was added.
 
 ## How it works
 
@@ -77,9 +112,10 @@ work, the command says so before any test runs, and only stops what a watched Py
   has reliable tests that reach it, and each has a recorded pass against it. Credit only goes to a
   test with a recorded failure or stopped run against that change, and none on the unchanged code.
   A test that has been set aside is never trusted again.
-- *The survey.* A reliable test passed both its runs, and reaches just the changes whose statements
-  have a line in its own trace. The survey is complete only if every test file was asked for its
-  tests, and each one that was named is on record. A file that won't load names none.
+- *The survey.* Unless its check was kept, a reliable test passed both its runs, and reaches just
+  the changes whose statements have a line in its own trace. The survey is complete only if every
+  test file was asked for its tests, or its answer was kept, and each one that was named is on
+  record. A file that won't load names none.
 - *Trials.* The test that's picked for a change is reliable, reaches it, and has no result for it
   yet. A result is recorded for the test that ran and the change that it ran with. A failure is
   only recorded if the test failed in all three runs with the change, and passed again without it.
@@ -92,9 +128,14 @@ work, the command says so before any test runs, and only stops what a watched Py
 - *The fence.* Every run is told to put up the fence, unless you've been warned that there's none.
 - *The report.* Each change that wasn't caught is entered once, in the section for its verdict and
   under its own function. The command exits with 0 only if every change was caught.
+- *Keeping.* Nothing in FILE is used if the settings that it records differ, or if its summary of the
+  project differs in more than test files. If just those differ, no test is kept that's in one, is
+  on record as loading one or as unwatched, or was set aside. Each result of a trial is handed on
+  to be kept. The command doesn't exit with 0 unless its last save went through.
 
 **Checked by the compiler, and as it runs:** the command itself can only write in `break-it` in the
-temporary folder, and it refuses a project that contains that folder.
+temporary folder, and to FILE. It refuses a project that contains that folder, and checks before
+each save that FILE is outside the project.
 
 **Only tested,** which is where the proofs stop:
 - All that runs in Python: finding a file's tests, seeing which lines one reaches and whether it
@@ -104,8 +145,11 @@ temporary folder, and it refuses a project that contains that folder.
   where its test runs.
 - That the trials, as they run at once, keep one record that starts as the survey's. Each update to
   that record is proved to change nothing else.
-- That only the deadline or a signal interrupts a run, that the command then stops, and that nothing
-  is left running.
+- That only the deadline, a signal or a failed save interrupts a run, that the command then stops,
+  and that nothing is left running.
+- The rest of keeping: gathering the settings, summing up the project, seeing which files a run
+  loads, when saves are made, reading FILE back and matching its results to today's changes. So it's
+  only tested that a series of commands ends with the verdicts of a fresh one.
 - The order of the runs, how long each may take, the rechecks of step 6, and the report's text and
   counts.
 

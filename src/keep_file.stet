@@ -104,7 +104,7 @@ const time_between_saves = 2s
 // Saves the journal before, during and after `work`. If the first save fails, `work` isn't begun.
 // If a later one does, `work` is interrupted, and the reason is returned with its result.
 pub fn while_saving<T: Owned, E>(keep: KeepFile?, work: fn() -> T fails E) -> (T, Text?) {
-  // It never keeps quiet about a save that failed.
+  // Unless it gives a reason, the last save went through.
   claim if succeeds and keep is not none and result.1 is none { last KeepFile.save returned _ }
 
   file = keep else return (work(), none)
