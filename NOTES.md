@@ -2,12 +2,9 @@
 
 ## Open questions about the spec
 
-- **Should adding a test file forget the tests that would now load it?** The ticket forgets those
-  that *loaded* it, and none can have, but it also wants the verdicts of a fresh command. We forget
-  the tests in and below the folder of a new `__init__.py`, or with `--pytest` a new `conftest.py`.
-  We keep a test that looked for the file in vain, or whose import the new file would now hide.
-- **Is renaming the project's top folder only a move?** We say yes, unless it has an `__init__.py`.
-  Then the name is the package's, which imports and tests' names use, so everything is forgotten.
+- **Should editing a document forget a test that reads it?** The ticket says that it forgets nothing,
+  but a README may be run as a doctest, or hold what a test expects, and then rule 9 would break. We
+  keep the rule: the tests that used that document are forgotten, with no message, and no others.
 
 ## Rules that must always hold
 
@@ -25,6 +22,7 @@
    tests, a series of commands ends with the verdicts that one fresh command would give.
 10. Keeping results never touches my client's files.
 11. A command that's refused leaves the file of kept results as it was.
+12. An edit to a document never hides another difference in the project.
 
 ## Other rules
 
@@ -100,7 +98,20 @@
 - A test's check is kept only once it's whole, and a catch only once it has been repeated. A result
   that leaves a change undecided is kept too. The rechecks of a test that wavers aren't carried on.
 - What's compared is each file's bytes and whether it's executable, where each link leads, and the
-  folders. A folder that comes or goes with the test files in it is no difference of its own.
+  folders. A folder that comes or goes with just documents and test files in it is no difference of
+  its own, but an empty one is.
+- If a link or an empty folder takes a document's place, or gives way to one, everything is
+  forgotten. That path is only named if there's no other to name.
+- A test has used a document if any of its runs opened it, even in vain or by a link, looked whether
+  it's there, or gave its name to a program. One that lists a folder uses the documents that come or
+  go there, but importing, and pytest's search for tests, don't count.
+- If a test starts a shell or the like, or was kept before documents were watched, we can't tell
+  which it used. It's forgotten if the ending of a document that differs, such as `.md`, appears in
+  a link's target or in any file other than documents and the likes of `.gitignore`.
+- A new `__init__.py`, or with `--pytest` a new `conftest.py`, that's a test file forgets the tests
+  in and below its folder. A test whose import a new test file would now hide is kept.
+- Renaming the project's top folder is only a move, unless it has an `__init__.py`. Then everything
+  is forgotten.
 - A file that becomes a test file by an edit, or stops being one, counts as code. So does a helper
   such as `conftest.py`, or what a linked test file leads to, unless it's a test file itself.
 - A test has loaded a file if any of its runs did, even one with a change, or one in another Python
