@@ -1,6 +1,7 @@
 // Sums up what goes into the copies, so that a later command can tell what has changed since.
 import bytes { Bytes }
 import sha256
+import ./documents
 import ./project { Project }
 
 type Content = file(digest: [u8; 32], is_executable: Bool) | link(target: Text) | folder
@@ -13,7 +14,7 @@ pub type Contents { entries: Map<Text, Entry> }
 pub Contents is Bytes
 
 pub type Difference =
-  | only_tests(paths: Set<Text>)  // It's empty if nothing differs.
+  | only_tests(paths: Set<Text>)  // It's empty if nothing differs but documents.
   | other(path: Text)
 
 // `name` is that of the project's top folder.
@@ -62,37 +63,61 @@ pub fn Contents.with_all_under_new(self, names: [Str], edited: Set<Text>) -> Set
   affected
 }
 
-// Whether something is there, and it isn't just for the tests.
-fn Contents.has_other_at(self, path: Str) -> Bool {
-  @entries.get(path) is some(entry) and not entry.is_for_tests
+fn Contents.has_document_at(self, path: Str) -> Bool {
+  @entries.get(path)?.content is some(:file(_, _)) and documents.has_ending(path)
 }
 
-spec fn Contents.differs_at(self, path: Text, other: Contents) -> Bool {
+// Each document, and each folder that it's in.
+fn Contents.paths_for_documents(self) -> Set<Text> {
+  found = @entries.keys().filter(path => @has_document_at(path))
+  Set.of(found.flat_map(path => with_folders_above(path)))
+}
+
+fn Contents.is_for_tests(self, path: Str) -> Bool { @entries.get(path)?.is_for_tests == true }
+
+// Whether something is there, and it isn't just for the tests or the documents.
+fn Contents.has_other_at(self, path: Str, for_documents: Set<Text>) -> Bool {
+  @entries.has(path) and not @is_for_tests(path) and not for_documents.has(path)
+}
+
+fn Contents.differs_at(self, path: Str, other: Contents) -> Bool {
   @entries.get(path)?.content != other.entries.get(path)?.content
 }
 
-spec fn Contents.is_for_tests_or_absent(self, path: Text) -> Bool {
-  @entries.get(path)?.is_for_tests != false
+spec fn Contents.is_excused_at(self, path: Text) -> Bool {
+  @entries.get(path)?.is_for_tests != false or @paths_for_documents().has(path)
+}
+
+spec fn Contents.has_other_difference_at(self, path: Text, other: Contents) -> Bool {
+  @differs_at(path, other) and not (@is_excused_at(path) and other.is_excused_at(path))
 }
 
 pub fn Contents.difference_from(self, earlier: Contents) -> Difference {
-  // No difference is missed or made up, and none outside the tests passes for one inside them.
+  // No difference is missed or made up, and none outside the tests and the documents passes for one
+  // inside them.
   claim match result {
     :only_tests(paths) => every path: Text {
-      paths.has(path) == @differs_at(path, earlier)
-        and (not paths.has(path)
-          or (@is_for_tests_or_absent(path) and earlier.is_for_tests_or_absent(path)))
+      not @has_other_difference_at(path, earlier)
+        and paths.has(path)
+          == (@differs_at(path, earlier) and (@is_for_tests(path) or earlier.is_for_tests(path)))
     }
-    :other(path) => @differs_at(path, earlier)
-      and not (@is_for_tests_or_absent(path) and earlier.is_for_tests_or_absent(path))
+    :other(path) => @has_other_difference_at(path, earlier)
   }
 
-  var paths = Set<Text>()
+  ours = @paths_for_documents()
+  theirs = earlier.paths_for_documents()
+  var paths = Set<Text>(), last_resort: Text? = none
   for path in @entries.keys() + earlier.entries.keys() {
-    if @entries.get(path)?.content == earlier.entries.get(path)?.content { continue }
-    if @has_other_at(path) or earlier.has_other_at(path) { return :other(path) }
-    paths.add(path)
+    if not @differs_at(path, earlier) { continue }
+    if @has_other_at(path, ours) or earlier.has_other_at(path, theirs) {
+      if not (@has_document_at(path) or earlier.has_document_at(path)) { return :other(path) }
+
+      // A link or a folder has changed places with a document, so its name would mislead.
+      last_resort = path
+    } else if @is_for_tests(path) or earlier.is_for_tests(path) {
+      paths.add(path)
+    }
   }
 
-  :only_tests(paths)
+  if last_resort is some(path) { :other(path) } else { :only_tests(paths) }
 }

@@ -6,7 +6,13 @@ fn file(path: Str, text: Str = "") -> File { File { path, bytes: text.bytes } }
 fn sample() -> Project {
   Project {
     folders: ["docs"],
-    files: [file("a.py"), file("test_a.py"), file("testing.py"), file("docs/fees.txt")],
+    files: [
+      file("a.py"),
+      file("test_a.py"),
+      file("testing.py"),
+      file("docs/fees.txt"),
+      file("README.md"),
+    ],
     links: [Link { path: "fees", target: "docs/fees.txt" }],
   }
 }
@@ -50,6 +56,63 @@ test "any other difference is named" {
     project.folders.push("x")
     project.files.append([file("x/test_b.py"), file("x/conftest.py")])
   }) == :other("x/conftest.py")
+}
+
+test "documents may be edited, added or removed, along with their folders" {
+  name = each("a.md", "a.rst", ".a.py.swp", "a.py~", "test_a.py~", ".md", "~")
+  expect difference(project => project.files.push(file(name))) == only_tests([])
+  expect difference(project => {
+    project.files[4].bytes.push('#')
+    project.files[4].is_executable = true
+    project.folders.append(["x", "x/y"])
+    project.files.push(file("x/y/{name}"))
+  }) == only_tests([])
+}
+
+test "a name that's only like a document's is named" {
+  name = each("a.MD", "a.md.py", "amd", "a.swo", "~a", "a.markdown")
+  expect difference(project => project.files.push(file(name))) == :other(name)
+}
+
+test "a link or a folder isn't a document" {
+  expect difference(project => project.links.push(Link { path: "a.md", target: "README.md" }))
+    == :other("a.md")
+  expect difference(project => project.folders.push("a.md")) == :other("a.md")
+  expect difference(project => {
+    project.folders.push("a.md")
+    project.files.push(file("a.md/notes"))
+  }) == :other("a.md/notes")
+}
+
+test "a document doesn't hide what comes with it, and isn't named" {
+  (name, expected): (Text, Difference) =
+    each(("x/notes.txt", :other("x/notes.txt")), ("x/test_b.py", only_tests(["x", "x/test_b.py"])))
+  expect difference(project => {
+    project.files[4].bytes.push('#')
+    project.folders.push("x")
+    project.files.append([file("x/a.md"), file(name)])
+  }) == expected
+
+  expect difference(project => {
+    project.folders.append(["x", "x/empty"])
+    project.files.push(file("x/a.md"))
+  }) == :other("x/empty")
+}
+
+test "a link that changes places with a document is named only if nothing else can be" {
+  (folders, named): (List<Text>, Text) = each(([], "README.md"), (["empty"], "empty"))
+  expect difference(project => {
+    _ = project.files.pop()
+    project.links.push(Link { path: "README.md", target: "a.py" })
+    project.folders.extend(folders)
+  }) == :other(named)
+}
+
+test "a folder of documents may change places with a document" {
+  expect difference(project => {
+    project.files[4].path = "README.md/a.md"
+    project.folders.push("README.md")
+  }) == only_tests([])
 }
 
 test "a file that becomes a test file, or stops being one, counts as code" {
