@@ -121,3 +121,19 @@ pub fn Contents.difference_from(self, earlier: Contents) -> Difference {
 
   if last_resort is some(path) { :other(path) } else { :only_tests(paths) }
 }
+
+// The documents that differ, and each folder in which one, or a folder of them, has come or gone.
+// Such a folder has a slash after it.
+pub fn Contents.documents_revised_since(self, earlier: Contents) -> Set<Text> {
+  var revised = Set<Text>()
+  for path in @paths_for_documents().union(earlier.paths_for_documents()) {
+    if not @differs_at(path, earlier) { continue }
+    revised.add(path)
+    if not (@has_document_at(path) and earlier.has_document_at(path)) {
+      (folder, name) = path.cut_last('/')
+      revised.add(if name is none { "/" } else { "{folder}/" })
+    }
+  }
+
+  revised
+}

@@ -133,3 +133,21 @@ test "a new file that's loaded unasked affects its own folder, and those below i
 
   expect earlier.with_all_under_new(["__init__.py"], Set.of([edited])) == Set.of(others + [edited])
 }
+
+fn revised(change: fn(edit Project)) -> List<Text> {
+  var edited = sample()
+  change(edit edited)
+  found = summed_up(edited).documents_revised_since(summed_up(sample()))
+  expect summed_up(sample()).documents_revised_since(summed_up(edited)) == found
+  found.keys().sorted()
+}
+
+test "a document that comes or goes revises its folder too, but one that's edited doesn't" {
+  expect revised(project => project.files[1].bytes.push('#')) == []
+  expect revised(project => project.files[4].bytes.push('#')) == ["README.md"]
+  expect revised(project => project.files.push(file("a.md"))) == ["/", "a.md"]
+  expect revised(project => {
+    project.folders.push("docs/x")
+    project.files.push(file("docs/x/a.md"))
+  }) == ["docs/", "docs/x", "docs/x/", "docs/x/a.md"]
+}

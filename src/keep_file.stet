@@ -56,6 +56,7 @@ pub fn KeepFile.load(self, client: Project) -> Kept {
 
       var standing = earlier.kept
       standing.forget(earlier.contents.with_all_under_new(unasked, edited))
+      standing.forget_users_of(@contents.documents_revised_since(earlier.contents))
       standing
     }
     :other(path) => {

@@ -44,12 +44,17 @@ pub fn Kept.note(edit self, finding: Finding, paths: [Text]) {
     :listed(file, listing) => @listings[file] = listing
     :checked(test, unchanged, took, lines) => {
       reach = @add_line_sets(lines, paths)
-      @checks[test] = Check { unchanged, took, reach }
+      @checks[test] = Check { unchanged, took, reach, loads: Loads { documents: Set() } }
     }
     :loaded(test, loads) => {
       edit so_far = @checks[test].loads
       so_far.files.add_all(loads.files)
       if loads.is_unseen { so_far.is_unseen = true }
+      if loads.documents is some(used) {
+        if edit so_far.documents is some(known) { known.add_all(used) }
+      } else {
+        so_far.documents = none
+      }
     }
     :tried(test, change, outcome) => {
       @checks[test].outcomes[ChangeName { path: paths[change.file], fault: change.fault }] = outcome
@@ -123,6 +128,17 @@ pub spec fn Kept.is_unaffected_by(self, edited: Set<Text>) -> Bool {
 
 fn still_stands(file: Text, unchanged: Outcome, loads: Loads, edited: Set<Text>) -> Bool {
   unchanged is :passed and not (edited.has(file) or loads.is_unseen or loads.files.has_any(edited))
+}
+
+// Forgets the listings and the tests that used one of these documents, or listed one of these
+// folders.
+pub fn Kept.forget_users_of(edit self, revised: Set<Text>) {
+  @listings.retain((_, listing) => not has_used(listing.loads, revised))
+  @checks.retain((_, check) => not has_used(check.loads, revised))
+}
+
+fn has_used(loads: Loads, revised: Set<Text>) -> Bool {
+  loads.documents is some(used) and used.has_any(revised)
 }
 
 // What's kept, with changes named by their positions in this command's list.

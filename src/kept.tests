@@ -106,6 +106,28 @@ test "an edit to a test file forgets the tests that may depend on it, and those 
   expect kept.listings.keys() == listed and kept.checks.keys().map(test => test.name) == checked
 }
 
+fn using(paths: [Text]) -> Loads { Loads { documents: Set.of(paths) } }
+
+fn reader(name: Text, loads: Loads, loads_if_changed: Loads = using([])) -> FakeTest {
+  FakeTest { name, reaches: [0], loads, loads_if_changed }
+}
+
+test "an edit to a document forgets just the tests that used it" {
+  Suite.tests = [
+    reader("apart", using(["b.md"])),
+    reader("reads", using(["a.md"])),
+    reader("reads late", using([]), using(["a.md"])),
+    FakeTest { ..reader("broken", using([])), good_runs: 0 },
+    FakeTest { ..reader("reads, and is broken", using(["a.md"])), good_runs: each(0, 1) },
+  ]
+
+  var kept = Kept.new()
+  _ = command(edit kept, [0])
+  kept.forget_users_of(Set.of(["a.md"]))
+  expect kept.listings.size == 2
+    and kept.checks.keys().map(test => test.name) == ["apart", "broken"]
+}
+
 test "a change whose catch is forgotten is open again, and kept passes aren't repeated" {
   Suite.tests = [
     FakeTest { name: "weak", reaches: [0] },

@@ -29,7 +29,7 @@ pub data Python {
   max_memory: Int,
   // Whether the kernel keeps each run from changing the original. A run that can't have that fails.
   is_fenced: Bool = true,
-  // The test files, if each run is to say which of them it loaded.
+  // The test files, if each run is to say which of them it loaded, and which documents it used.
   watched_files: Set<Text> = Set(),
 }
 
@@ -262,14 +262,15 @@ fn parse_trace(project: Project, trace: [u8]) -> Set<Line> {
   lines
 }
 
-// `note_loads` in python/break_it_trace.py describes the records.
+// `note_loads` in python/break_it_trace.py and python/break_it_documents.py describe the records.
 fn parse_loads(watched_files: Set<Text>, log: [u8]) -> Loads {
-  var loads = Loads {}
+  var loads = Loads {}, documents = Set<Text>()
   for record in log.split(0) {
+    if record.strip_prefix("? ") is some(used) { documents.add(system.decode_file_name(used)) }
     path = system.decode_file_name(record.strip_prefix("* ") else continue)
     if path.is_empty() { loads.is_unseen = true }
     if watched_files.has(path) { loads.files.add(path) }
   }
 
-  loads
+  Loads { ..loads, documents }
 }

@@ -36,6 +36,11 @@ test "a star stands for every line of a file, or of all the code" {
 test "a log of loads gives the test files in it, and whether there may be more" {
   watched: Set<Text> = Set.of(["test_a.py", "test b.py"])
   expect parse_loads(watched, "* a.py\u{0}* test b.py\u{0}")
-    == Loads { files: Set.of(["test b.py"]) }
-  expect parse_loads(watched, "* \u{0}") == Loads { is_unseen: true }
+    == Loads { files: Set.of(["test b.py"]), documents: Set() }
+  expect parse_loads(watched, "* \u{0}") == Loads { is_unseen: true, documents: Set() }
+}
+
+test "a log of loads gives the documents that were used, and the folders that were listed" {
+  expect parse_loads(Set(), "? a b.md\u{0}* c.md\u{0}? /\u{0}")
+    == Loads { documents: Set.of(["a b.md", "/"]) }
 }

@@ -8,7 +8,13 @@ pub type Request =
   | run(TestName, Change?)
 
 // The test files that a run loaded. If it started what can't be watched, it may have loaded any.
-pub data Loads { files: Set<Text> = Set(), is_unseen: Bool = false }
+pub data Loads {
+  files: Set<Text> = Set(),
+  is_unseen: Bool = false,
+  // The documents that it used, and the folders that it listed, each of those with a slash after
+  // it. It's none in results that were kept before those were watched.
+  documents: Set<Text>? = none,
+}
 
 // A file that could be listed counts as having passed.
 pub data Reply {

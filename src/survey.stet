@@ -137,6 +137,7 @@ fn measure(name: TestName, changes: [Change], limit: Duration) -> Test {
   plain = suite.ask(:run(name, none), limit)
   if plain.outcome is not :passed {
     Journal.note(:checked(name, plain.outcome, plain.took, Set()))
+    Journal.note(:loaded(name, plain.loads))
     return Test { name, unchanged: plain.outcome, took: plain.took, reaches: Set() }
   }
 

@@ -48,10 +48,15 @@ def start():
     """Takes its settings from the environment, which is how they reach a test's own children."""
     copy = os.environ.get("BREAK_IT_COPY")
     if copy:
-        guard_original(os.environ["BREAK_IT_ORIGINAL"], copy)
+        original = os.environ["BREAK_IT_ORIGINAL"]
+        guard_original(original, copy)
         if "BREAK_IT_LOADS" in os.environ:
+            import break_it_documents  # Only a command that keeps its results needs it.
+
             settings = {*SETTINGS, "BREAK_IT_LOADS"} & os.environ.keys()
             break_it_trace.note_loads(copy, os.environ["BREAK_IT_LOADS"], settings)
+            log = break_it_trace.Log(os.environ["BREAK_IT_LOADS"])
+            break_it_documents.start([copy, original], log)
         if "BREAK_IT_TRACE" in os.environ:
             break_it_trace.start(copy, os.environ["BREAK_IT_TRACE"])
 
