@@ -3,6 +3,7 @@ import file_details
 import io
 import tasks
 import ./contents { Contents }
+import ./documents
 import ./journal { Journal }
 import ./kept { Kept }
 import ./messages
@@ -56,7 +57,10 @@ pub fn KeepFile.load(self, client: Project) -> Kept {
 
       var standing = earlier.kept
       standing.forget(earlier.contents.with_all_under_new(unasked, edited))
-      standing.forget_users_of(@contents.documents_revised_since(earlier.contents))
+
+      // A test that reads a document may not do the same once that has been edited.
+      revised = @contents.documents_revised_since(earlier.contents)
+      standing.forget_users_of(revised, documents.is_any_ending_mentioned(revised.keys(), client))
       standing
     }
     :other(path) => {

@@ -131,14 +131,15 @@ fn still_stands(file: Text, unchanged: Outcome, loads: Loads, edited: Set<Text>)
 }
 
 // Forgets the listings and the tests that used one of these documents, or listed one of these
-// folders.
-pub fn Kept.forget_users_of(edit self, revised: Set<Text>) {
-  @listings.retain((_, listing) => not has_used(listing.loads, revised))
-  @checks.retain((_, check) => not has_used(check.loads, revised))
+// folders. If `doubts_unwatched`, so are those of which we can't tell.
+pub fn Kept.forget_users_of(edit self, revised: Set<Text>, doubts_unwatched: Bool) {
+  @listings.retain((_, listing) => not may_have_used(listing.loads, revised, doubts_unwatched))
+  @checks.retain((_, check) => not may_have_used(check.loads, revised, doubts_unwatched))
 }
 
-fn has_used(loads: Loads, revised: Set<Text>) -> Bool {
-  loads.documents is some(used) and used.has_any(revised)
+fn may_have_used(loads: Loads, revised: Set<Text>, doubts_unwatched: Bool) -> Bool {
+  used = loads.documents else return doubts_unwatched
+  used.has_any(revised) or (loads.is_unseen and doubts_unwatched)
 }
 
 // What's kept, with changes named by their positions in this command's list.

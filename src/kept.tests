@@ -119,13 +119,19 @@ test "an edit to a document forgets just the tests that used it" {
     reader("reads late", using([]), using(["a.md"])),
     FakeTest { ..reader("broken", using([])), good_runs: 0 },
     FakeTest { ..reader("reads, and is broken", using(["a.md"])), good_runs: each(0, 1) },
+    reader("unseen", Loads { ..using([]), is_unseen: true }),
+    reader("old", Loads { documents: none }),
   ]
 
   var kept = Kept.new()
   _ = command(edit kept, [0])
-  kept.forget_users_of(Set.of(["a.md"]))
-  expect kept.listings.size == 2
-    and kept.checks.keys().map(test => test.name) == ["apart", "broken"]
+  (doubts_unwatched, checked): (Bool, List<Text>) =
+    each((false, ["apart", "broken", "unseen", "old"]), (true, ["apart", "broken"]))
+  kept.forget_users_of(Set.of(["a.md"]), doubts_unwatched)
+  expect kept.checks.keys().map(test => test.name) == checked
+
+  // The fake doesn't say which documents a listing used.
+  expect kept.listings.is_empty() == doubts_unwatched
 }
 
 test "a change whose catch is forgotten is open again, and kept passes aren't repeated" {

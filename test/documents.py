@@ -1,5 +1,7 @@
 #!/usr/bin/env python3
 """With --keep, editing a document costs no results but those of the tests that used it."""
+import base64
+import os
 import re
 import shutil
 import sys
@@ -7,6 +9,8 @@ import unittest
 
 sys.dont_write_bytecode = True
 from harness import Case
+
+os.environ.pop("PYTHONHASHSEED", None)
 
 SHOP = "def fee():\n    return 499\n\n\ndef is_free(cents):\n    return cents >= {}\n"
 FREE = "import shop\n\n\ndef test_free():\n    assert shop.is_free({})\n"
@@ -44,6 +48,7 @@ WAYS_TO_READ = {
     "only with the change": f"app.x == 1 or exec({READ!r})",
     "another Python": f"subprocess.check_call([sys.executable, '-c', {'import app; ' + READ!r}])",
     "another program": "subprocess.check_call(['grep', f'[{app.x}-9]', 'limit.md'], cwd='docs')",
+    "a shell": "assert os.system(f'grep \"[{app.x}-9]\" docs/*.md') == 0",
 }
 
 # Each is true while docs/strict.md exists.
@@ -55,6 +60,21 @@ WAYS_TO_LOOK = [
     "'strict.md' in os.listdir('docs')",
     "list(Path().rglob('s*.md'))",
 ]
+
+# What the program wrote before it knew of documents, for the project in the test that uses this.
+OLD_FILE = """
+    YnJlYWstaXQgcmVzdWx0cwpiNtIjEOr3Xx5Rx8lOv5w/tEgxZFJq8faEJ4Ugw+KAxYMOE+2COK+GuzJHdQCU4JqBzFnwABkA
+    EGAbAIeTAwDggavtbEZhcHAucHmCfFMPhsKp/Vggj/Q23vFFEoVZmhsa1wgASTuNyv3ikS4aODRWMwVOTCYAAElkb2NzL2Eu
+    bWSCfFMPhsKp/Vgg6IMEuM7+lQYtaJqwWfqef/qcbzVbet343cQZu0jUpWkAAElsaW1pdC5yc3SCfFMPhsKp/Vgga4ayc/80
+    /OGda4BO/1o/V0etpOqiLx1JwB5S3beHW0sAAE10ZXN0X2FwYXJ0LnB5gnxTD4bCqf1YINdyeM5F2ngo/XsOAbrHFkdbe9Kk
+    qP1ecTlq4B7/oiOaAAFLdGVzdF9hcHAucHmCfFMPhsKp/VggGaIXB0fImxYc1n8FOeE1PMKPv+IMTT0hv7MyBGHBIuIAAURk
+    b2NzgnxTD4bAs2wAgxyT08pQ5WaCujmxyUIBAk10ZXN0X2FwYXJ0LnB5AIK6ObHJQQFGYXBwLnB5AYK6ObHJQgECS3Rlc3Rf
+    YXBwLnB5AmSC3zCp/Up0ZXN0X2FwYXJ0TXRlc3RfYXBhcnQucHmFhRzXKXtEzmH8ukIAAWAatycDwKXmgnd+H9phTXRlc3Rf
+    YXBhcnQucHkAgt8wqf1GdGVzdF94S3Rlc3RfYXBwLnB5hYUc1yl7RM5h/LpCAgFignhMscmD5BMkH/RhQTIFBEZhcHAucHnB
+    GC9PQXNzZXJ0aW9uRXJyb3I6Gi78AsCl5oJ3fh/aYUt0ZXN0X2FwcC5weQBkS3Rlc3RfYXBwLnB5gwiBapf8usCl5mFGdGVz
+    dF94gnd+H9phS3Rlc3RfYXBwLnB5AE10ZXN0X2FwYXJ0LnB5gwiBapf8usCl5mFKdGVzdF9hcGFydIJ3fh/aYU10ZXN0X2Fw
+    YXJ0LnB5AA==
+    """
 
 
 class Documents(Case):
@@ -176,6 +196,25 @@ class Documents(Case):
         self.keep(exit_code=0)
         self.write("test_app.py~", "import app\ndef test_renamed(): pass")
         self.assert_kept(1, exit_code=1)
+
+    def test_a_file_from_before_documents_were_watched(self):
+        self.write("app.py", "x = 1")
+        reads = 'def test_x(): assert app.x <= int(open("limit.rst").read())'
+        self.write("test_app.py", f"import app\n{reads}")
+        self.write("test_apart.py", "import app\ndef test_apart(): pass")
+        self.write("limit.rst", "1")
+        self.write("docs/a.md", "Old.")
+
+        def assert_carries_on(count, exit_code):
+            (self.outside / "kept").write_bytes(base64.b64decode(OLD_FILE))
+            self.assert_kept(count, exit_code=exit_code)
+
+        assert_carries_on(2, exit_code=0)
+        shutil.rmtree(self.project / "docs")
+        self.write("README.md", "New.")
+        assert_carries_on(2, exit_code=0)
+        self.write("limit.rst", "2")
+        assert_carries_on(0, exit_code=1)
 
     def test_watching_does_not_upset_a_test(self):
         self.write_app_and_test("assert app.x == 1")
