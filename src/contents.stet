@@ -64,13 +64,33 @@ pub fn Contents.with_all_under_new(self, names: [Str], edited: Set<Text>) -> Set
 }
 
 fn Contents.has_document_at(self, path: Str) -> Bool {
+  claim result
+    == (@entries.get(path)?.content is some(:file(_, _))
+      and (path.ends_with(".md")
+        or path.ends_with(".rst")
+        or path.ends_with(".swp")
+        or path.ends_with("~")))
+
   @entries.get(path)?.content is some(:file(_, _)) and documents.has_ending(path)
 }
 
 // Each document, and each folder that it's in.
 fn Contents.paths_for_documents(self) -> Set<Text> {
-  found = @entries.keys().filter(path => @has_document_at(path))
-  Set.of(found.flat_map(path => with_folders_above(path)))
+  // It has every document, and no link or other file.
+  claim every path: Text {
+    if @entries.get(path)?.content != some(:folder) { result.has(path) == @has_document_at(path) }
+  }
+
+  var paths = Set<Text>()
+  for path in @entries.keys() {
+    if not @has_document_at(path) { continue }
+    paths.add(path)
+    paths.extend(
+      with_folders_above(path).filter(above => @entries.get(above)?.content == some(:folder))
+    )
+  }
+
+  paths
 }
 
 fn Contents.is_for_tests(self, path: Str) -> Bool { @entries.get(path)?.is_for_tests == true }
@@ -80,7 +100,7 @@ fn Contents.has_other_at(self, path: Str, for_documents: Set<Text>) -> Bool {
   @entries.has(path) and not @is_for_tests(path) and not for_documents.has(path)
 }
 
-fn Contents.differs_at(self, path: Str, other: Contents) -> Bool {
+spec fn Contents.differs_at(self, path: Text, other: Contents) -> Bool {
   @entries.get(path)?.content != other.entries.get(path)?.content
 }
 
@@ -92,23 +112,65 @@ spec fn Contents.has_other_difference_at(self, path: Text, other: Contents) -> B
   @differs_at(path, other) and not (@is_excused_at(path) and other.is_excused_at(path))
 }
 
+spec fn Contents.has_test_difference_at(self, path: Text, other: Contents) -> Bool {
+  @differs_at(path, other)
+    and not @has_other_difference_at(path, other)
+    and (@is_for_tests(path) or other.is_for_tests(path))
+}
+
+// Whether it's a link or a file, and is neither a test file nor a document.
+spec fn Contents.has_code_or_data_at(self, path: Text) -> Bool {
+  @entries.get(path) is some(entry)
+    and entry.content is not :folder
+    and not entry.is_for_tests
+    and not @has_document_at(path)
+}
+
 pub fn Contents.difference_from(self, earlier: Contents) -> Difference {
   // No difference is missed or made up, and none outside the tests and the documents passes for one
   // inside them.
   claim match result {
     :only_tests(paths) => every path: Text {
       not @has_other_difference_at(path, earlier)
-        and paths.has(path)
-          == (@differs_at(path, earlier) and (@is_for_tests(path) or earlier.is_for_tests(path)))
+        and paths.has(path) == @has_test_difference_at(path, earlier)
     }
     :other(path) => @has_other_difference_at(path, earlier)
+  }
+
+  // Whatever is done to the documents, a change to code or data is never hidden.
+  claim every path: Text {
+    if @has_code_or_data_at(path) or earlier.has_code_or_data_at(path) {
+      result is :other(_) or @entries.get(path)?.content == earlier.entries.get(path)?.content
+    }
+  }
+
+  // A path that is or was a document's is only named if there's no other to name.
+  claim if result is :other(named) and (@has_document_at(named) or earlier.has_document_at(named)) {
+    every path: Text {
+      if @has_other_difference_at(path, earlier) {
+        @has_document_at(path) or earlier.has_document_at(path)
+      }
+    }
   }
 
   ours = @paths_for_documents()
   theirs = earlier.paths_for_documents()
   var paths = Set<Text>(), last_resort: Text? = none
-  for path in @entries.keys() + earlier.entries.keys() {
-    if not @differs_at(path, earlier) { continue }
+  all_paths = @entries.keys() + earlier.entries.keys()
+  for at, path in all_paths {
+    invariant every done: Text {
+      paths.has(done) == (all_paths[..at].has(done) and @has_test_difference_at(done, earlier))
+    }
+
+    invariant every done: Text {
+      if all_paths[..at].has(done) and @has_other_difference_at(done, earlier) {
+        last_resort is not none and (@has_document_at(done) or earlier.has_document_at(done))
+      }
+    }
+
+    invariant if last_resort is some(named) { @has_other_difference_at(named, earlier) }
+
+    if @entries.get(path)?.content == earlier.entries.get(path)?.content { continue }
     if @has_other_at(path, ours) or earlier.has_other_at(path, theirs) {
       if not (@has_document_at(path) or earlier.has_document_at(path)) { return :other(path) }
 
@@ -125,9 +187,15 @@ pub fn Contents.difference_from(self, earlier: Contents) -> Difference {
 // The documents that differ, and each folder in which one, or a folder of them, has come or gone.
 // Such a folder has a slash after it.
 pub fn Contents.documents_revised_since(self, earlier: Contents) -> Set<Text> {
+  claim every path: Text {
+    if (@has_document_at(path) or earlier.has_document_at(path)) and @differs_at(path, earlier) {
+      result.has(path)
+    }
+  }
+
   var revised = Set<Text>()
   for path in @paths_for_documents().union(earlier.paths_for_documents()) {
-    if not @differs_at(path, earlier) { continue }
+    if @entries.get(path)?.content == earlier.entries.get(path)?.content { continue }
     revised.add(path)
     if not (@has_document_at(path) and earlier.has_document_at(path)) {
       (folder, name) = path.cut_last('/')

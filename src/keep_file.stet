@@ -24,13 +24,14 @@ fn KeepFile.unusable(self, reason: Str) -> Unusable {
 pub fn KeepFile.load(self, client: Project) -> Kept {
   claim never uses files except [files.read]
 
-  // Other settings are refused. Nothing is used if more than test files has changed, and otherwise
-  // nothing that those files may affect.
+  // Other settings are refused. Nothing is used if more than test files and documents has changed,
+  // and otherwise nothing that those test files may affect, or that used one of those documents.
   claim if succeeds {
     any KeepFile.read returned found {
       if found is some(earlier) {
         earlier.settings == @settings and match @contents.difference_from(earlier.contents) {
           :only_tests(edited) => result.is_unaffected_by(edited)
+            and result.has_no_user_of(@contents.documents_revised_since(earlier.contents))
           :other(_) => identical(result, Kept.new())
         }
       } else {

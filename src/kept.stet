@@ -133,8 +133,45 @@ fn still_stands(file: Text, unchanged: Outcome, loads: Loads, edited: Set<Text>)
 // Forgets the listings and the tests that used one of these documents, or listed one of these
 // folders. If `doubts_unwatched`, so are those of which we can't tell.
 pub fn Kept.forget_users_of(edit self, revised: Set<Text>, doubts_unwatched: Bool) {
+  claim @has_no_user_of(revised)
+  claim every edited: Set<Text> {
+    @is_unaffected_by(edited) or not (old self).is_unaffected_by(edited)
+  }
+
+  // Nothing else is forgotten, and what's left is as it was.
+  claim every file: Text {
+    if (old @listings).get(file) is some(listing)
+        and not is_user_or_doubted(listing.loads, revised, doubts_unwatched) {
+      identical(@listings.get(file), (old @listings).get(file))
+    } else {
+      not @listings.has(file)
+    }
+  }
+
+  claim every test: TestName {
+    if (old @checks).get(test) is some(check)
+        and not is_user_or_doubted(check.loads, revised, doubts_unwatched) {
+      identical(@checks.get(test), (old @checks).get(test))
+    } else {
+      not @checks.has(test)
+    }
+  }
+
   @listings.retain((_, listing) => not may_have_used(listing.loads, revised, doubts_unwatched))
   @checks.retain((_, check) => not may_have_used(check.loads, revised, doubts_unwatched))
+}
+
+spec fn is_user(loads: Loads, revised: Set<Text>) -> Bool {
+  loads.documents is some(used) and any path in revised { used.has(path) }
+}
+
+spec fn is_user_or_doubted(loads: Loads, revised: Set<Text>, doubts_unwatched: Bool) -> Bool {
+  is_user(loads, revised) or (doubts_unwatched and (loads.is_unseen or loads.documents is none))
+}
+
+pub spec fn Kept.has_no_user_of(self, revised: Set<Text>) -> Bool {
+  (every _, listing in @listings { not is_user(listing.loads, revised) })
+    and every _, check in @checks { not is_user(check.loads, revised) }
 }
 
 fn may_have_used(loads: Loads, revised: Set<Text>, doubts_unwatched: Bool) -> Bool {
