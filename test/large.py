@@ -38,6 +38,8 @@ class Large(Case):
         keep = ["--keep", str(self.outside / "kept")]
         self.assertIn("100 changes: 2 caught", self.report(*keep, "--only=app/m0.py", exit_code=1))
 
+        for number in range(10 * FILES):
+            self.write(f"docs/{number % 100}/{number}.md", "New.")
         started = time.monotonic()
         report = self.report(*keep, "--time=1ms", exit_code=1)
         self.assertLess(time.monotonic() - started, 30)

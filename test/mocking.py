@@ -55,10 +55,12 @@ class Mocking(Case):
                     assert (answer, calls) == (42, [])
                 """)
         count = len(modules)
-        self.assertEqual(
-            self.report("--only=uses_*", exit_code=0),
-            f"{count} tests: {count} reliable.\n{count} changes: {count} caught, 0 unnoticed.\n",
-        )
+        totals = f"{count} tests: {count} reliable.\n{count} changes: {count} caught, 0 unnoticed.\n"
+        self.assertEqual(self.report("--only=uses_*", exit_code=0), totals)
+
+        # More is watched when the results are kept.
+        report = self.report("--only=uses_*", "--keep", str(self.outside / "kept"), exit_code=0)
+        self.assertEqual(report, "Kept from earlier: 0 tests.\n" + totals)
 
 
 unittest.main()
