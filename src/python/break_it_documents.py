@@ -83,7 +83,8 @@ class Looking:
                 supporting.add(self)
 
     def __call__(self, path, *arguments, **named):
-        audit("break_it.look", path)
+        if isinstance(path, (str, bytes, PathLike)) and as_text(path).endswith(ENDINGS):
+            audit("break_it.look", path)
         return self.__wrapped__(path, *arguments, **named)
 
 
