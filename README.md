@@ -66,8 +66,14 @@ command that's killed loses little. If a save fails, the command stops, reports 
 
 | What differs in the copies | What's forgotten |
 |-|-|
-| Only test files, whether edited, added or removed | The tests in those files, those that loaded one, those that count as reaching the whole project, and those that were set aside |
+| Documents, whether edited, added or removed | Nothing, unless a test uses one of them. Then just that test |
+| Test files, whether edited, added or removed | The tests in those files, those that loaded one, those that count as reaching the whole project, and those that were set aside |
 | Anything else | Everything, and one such path is named |
+
+A *document* is a file whose name ends in `.md`, `.rst`, `.swp` or `~`, in lower case. A link or a
+folder isn't one. Documents still go into the copies, so a test may use one, as when it runs a
+README as a doctest. That can't be seen for a test that starts a shell, or in a FILE from before
+documents were watched. Those tests are forgotten if the rest of the project mentions that ending.
 
 File times don't matter, and nor does where the project is. The command refuses, and leaves FILE as
 it was, if FILE is inside the project, can't be written, is damaged or isn't this program's, or was
@@ -77,6 +83,8 @@ Some changes go unseen, so delete FILE after one of these:
 - Nothing outside the copies is compared, such as installed packages.
 - A test that only reads another test file's text hasn't loaded it. Nor has one that looked for a
   test file before it was added.
+- A test may use a document unseen, if a C extension or another program finds it for the test, as in
+  `grep -r fee docs`. So may one that only asks whether a folder of documents exists.
 
 ## How it works
 
@@ -129,9 +137,11 @@ work, the command says so before any test runs, and only stops what a watched Py
 - *The report.* Each change that wasn't caught is entered once, in the section for its verdict and
   under its own function. The command exits with 0 only if every change was caught.
 - *Keeping.* Nothing in FILE is used if the settings that it records differ, or if its summary of the
-  project differs in more than test files. If just those differ, no test is kept that's in one, is
-  on record as loading one or as unwatched, or was set aside. Each result of a trial is handed on
-  to be kept. The command doesn't exit with 0 unless its last save went through.
+  project differs in more than test files, documents and their folders. If test files differ, no
+  test is kept that's in one, is on record as loading one or as unwatched, or was set aside. Nor is
+  one that's on record as using a document that differs. A document's path is only named if there's
+  no other. Each result of a trial is handed on to be kept. The command doesn't exit with 0 unless
+  its last save went through.
 
 **Checked by the compiler, and as it runs:** the command itself can only write in `break-it` in the
 temporary folder, and to FILE. It refuses a project that contains that folder, and checks before
@@ -147,9 +157,10 @@ each save that FILE is outside the project.
   that record is proved to change nothing else.
 - That only the deadline, a signal or a failed save interrupts a run, that the command then stops,
   and that nothing is left running.
-- The rest of keeping: gathering the settings, summing up the project, seeing which files a run
-  loads, when saves are made, reading FILE back and matching its results to today's changes. So it's
-  only tested that a series of commands ends with the verdicts of a fresh one.
+- The rest of keeping: gathering the settings, summing up the project, telling which folders hold
+  documents, seeing which files a run loads and which documents it may use, when saves are made,
+  reading FILE back and matching its results to today's changes. So it's only tested that editing a
+  document forgets no other test, and that a series of commands ends with a fresh one's verdicts.
 - The order of the runs, how long each may take, the rechecks of step 6, and the report's text and
   counts.
 
