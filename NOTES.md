@@ -113,7 +113,7 @@
 - Renaming the project's top folder is only a move, unless it has an `__init__.py`. Then everything
   is forgotten.
 - A file that becomes a test file by an edit, or stops being one, counts as code. So does a helper
-  such as `conftest.py`, or what a linked test file leads to, unless it's a test file itself.
+  such as `conftest.py`, or what a linked test file leads to, unless it's a test file or a document.
 - A test has loaded a file if any of its runs did, even one with a change, or one in another Python
   that it started. If any run starts what could hide that, such as a shell, it may have loaded all.
 - A test file that won't load counts as set aside. A file is asked for its tests again by the same

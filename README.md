@@ -139,9 +139,9 @@ work, the command says so before any test runs, and only stops what a watched Py
 - *Keeping.* Nothing in FILE is used if the settings that it records differ, or if its summary of the
   project differs in more than test files, documents and their folders. If test files differ, no
   test is kept that's in one, is on record as loading one or as unwatched, or was set aside. Nor is
-  one that's on record as using a document that differs. A document's path is only named if there's
-  no other. Each result of a trial is handed on to be kept. The command doesn't exit with 0 unless
-  its last save went through.
+  one that's on record as using a document that differs. The path that's picked to be named is only
+  a document's if there's no other. Each result of a trial is handed on to be kept. The command
+  doesn't exit with 0 unless its last save went through.
 
 **Checked by the compiler, and as it runs:** the command itself can only write in `break-it` in the
 temporary folder, and to FILE. It refuses a project that contains that folder, and checks before
