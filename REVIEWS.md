@@ -100,8 +100,7 @@ child processes. Take `shop.py`, the smoke test, an empty `sitecustomize.py` and
   called `p`. If it's called `p 10:30`, that test is set aside and the change is unnoticed.
 - With an `__init__.py` beside `shop.py` and its test, in a folder called `shop-1.0`, no test loads:
   `No module named 'shop-1'`.
-- Right: the same verdicts as under any other name. README.md says that it doesn't matter where the
-  project is.
+- Right: the same verdicts as in a folder called `p`, where both projects have their change caught.
 
 ### Known gaps that could hurt, for the owner to decide
 
