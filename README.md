@@ -116,32 +116,35 @@ work, the command says so before any test runs, and only stops what a watched Py
 ## What's proved, and what isn't
 
 **Proved**
-- *Verdicts.* A change is called unnoticed exactly when the survey of step 1 is complete, the change
-  has reliable tests that reach it, and each has a recorded pass against it. Credit only goes to a
-  test with a recorded failure or stopped run against that change, and none on the unchanged code.
-  A test that has been set aside is never trusted again.
-- *The survey.* Unless its check was kept, a reliable test passed both its runs, and reaches just
-  the changes whose statements have a line in its own trace. The survey is complete only if every
-  test file was asked for its tests, or its answer was kept, and each one that was named is on
-  record. A file that won't load names none.
+- *Verdicts.* A change is called unnoticed exactly when step 1 is complete, the change has reliable
+  tests that reach it, and each has a recorded pass against it. Credit only goes to a test with a
+  recorded failure or stopped run against that change, and none on the unchanged code. A test that
+  has been set aside isn't trusted again by that command. A later command may check it afresh.
+- *Checking the tests (step 1).* A reliable test passed both its runs, and reaches just the changes
+  whose statements have a line in its own trace. The step is only complete once every test file has
+  been asked for its tests, and every test that they named is on record. With `--keep`, a kept
+  answer may stand in for a file's or a test's.
 - *Trials.* The test that's picked for a change is reliable, reaches it, and has no result for it
   yet. A result is recorded for the test that ran and the change that it ran with. A failure is
   only recorded if the test failed in all three runs with the change, and passed again without it.
-  The first of the three had as much time as the run without it.
-- *Finishing.* If the command gets as far as a report, no change is left unfinished or untried for
-  lack of time unless a run was interrupted or couldn't be made. If one can't be made in the trials,
-  the command still goes on to print the report, and doesn't exit with 0.
-- *Copies.* A run's process starts only once its copy is filled, with the change that was asked for.
-  Each file has the bytes that were read, apart from that change, and no file is left out.
+  At least one of the three was allowed as much time as the run without it.
+- *Finishing.* A report has no change that's unfinished or untried for lack of time, unless a run was
+  interrupted or couldn't be made. If a run can't be made in the trials, the command still goes on
+  to print the report, and doesn't exit with 0.
+- *Copies.* A run's process starts only once its copy has every file that was read from the project.
+  Each has the bytes that were read, apart from the one change that was asked for.
 - *The fence.* Every run is told to put up the fence, unless you've been warned that there's none.
 - *The report.* Each change that wasn't caught is entered once, in the section for its verdict and
   under its own function. The command exits with 0 only if every change was caught.
-- *Keeping.* Nothing in FILE is used if the settings that it records differ, or if its summary of the
-  project differs in more than test files, documents and their folders. If test files differ, no
-  test is kept that's in one, is on record as loading one or as unwatched, or was set aside. Nor is
-  one that's on record as using a document that differs. The path that's picked to be named is only
-  a document's if there's no other. Each result of a trial is handed on to be kept. The command
-  doesn't exit with 0 unless its last save went through.
+- *Forgetting.* These rules go by what FILE records of the settings, the project and each test.
+  - Nothing is used if the settings differ, or if the project differs in more than test files,
+    documents and their folders. The path that's then picked to be named is only a document's if
+    there's no other.
+  - If test files differ, a test is forgotten if it's in one, loaded one, started what can't be
+    watched, or was set aside.
+  - If a document differs, a test that used it by name is forgotten.
+- *Saving.* Each result of a trial is handed on to be kept. The command doesn't exit with 0 unless
+  its last save went through.
 
 **Checked by the compiler, and as it runs:** the command itself can only write in `break-it` in the
 temporary folder, and to FILE. It refuses a project that contains that folder, and checks before
@@ -151,18 +154,22 @@ each save that FILE is outside the project.
 - All that runs in Python: finding a file's tests, seeing which lines one reaches and whether it
   passed, and the fence itself. Reading its trace and answer back is too.
 - Telling a run that couldn't be made from a test that failed.
-- Finding the changes and the test files, refusing a pattern, and that a copy is made in the folder
-  where its test runs.
-- That the trials, as they run at once, keep one record that starts as the survey's. Each update to
-  that record is proved to change nothing else.
+- Reading the project, and which of its files are left out. Finding the changes and the test files,
+  and refusing a pattern. That a copy has its links, and is made in the folder where its test runs.
+- That the trials, as they run at once, keep one record that starts as step 1 left it. Each update
+  to that record is proved to change nothing else.
 - That only the deadline, a signal or a failed save interrupts a run, that the command then stops,
   and that nothing is left running.
-- The rest of keeping: gathering the settings, summing up the project, telling which folders hold
-  documents, seeing which files a run loads and which documents it may use, when saves are made,
-  reading FILE back and matching its results to today's changes. So it's only tested that editing a
-  document forgets no other test, and that a series of commands ends with a fresh one's verdicts.
+- That FILE records the truth: the settings, the project's files and folders, each result, and the
+  files and documents that each test used. When saves are made, reading FILE back, and matching its
+  results to today's changes.
+- That a change to documents forgets a test that only listed their folder, or whose use of them
+  can't be seen, and that it forgets no other test.
+- That a series of commands ends with the verdicts that a fresh one would give.
 - The order of the runs, how long each may take, the rechecks of step 6, and the report's text and
   counts.
+
+REVIEWS.md lists the bugs that are known in those parts.
 
 It has been tried with Python 3.8 to 3.13, and only on x86-64. `--pytest` has only met a stand-in
 for pytest.
